@@ -1,0 +1,77 @@
+// These tests run the real main on a simulated network, disk and clock.
+import tasks
+import server/scenarios { power_loss, set_disk_fault, start, write_bytes }
+
+with scenarios
+
+fn with_server(scenario: fn()) {
+  scenarios.run(main, settings: ["--listen", "127.0.0.1:8090"], scenario)
+}
+
+// Sends a line on the named connection, which stays open, and returns what comes back.
+fn send(connection: Str, line: Str) -> Text {
+  write_bytes(connection, "{line}\n", 2s).bytes().utf8_lossy()
+}
+
+// Signs up on a connection of the same name, and returns the line that logs in again.
+fn sign_up(name: Str) -> Text {
+  reply = send(name, "new {name}")
+  line =
+    reply.lines().first_where(each => each.starts_with("  login ")) else panic("no key: {reply}")
+  line.trim()
+}
+
+test "a name is only opened by its own key, even after a power failure" {
+  with_server(() => {
+    login = sign_up("ann")
+    other = sign_up("bo")
+    power_loss()
+    start([])
+    expect send("again", login).contains("Welcome back, ann.")
+
+    reply = write_bytes("thief", "{other.replace(" bo ", " ann ")}\n", 1s)
+    expect reply.bytes().ends_with("That name and key don't match. Goodbye.\n")
+    expect reply.is_closed()
+  })
+}
+
+test "a name has one spelling, and can't pass for anything else" {
+  with_server(() => {
+    _ = sign_up("ann")
+    expect send("copycat", "new ANN").ends_with("That name is taken.\n")
+    for name in ["a", "änn", "ann:", "abcdefghijklmnopq"] {
+      expect send("copycat", "new {name}") == "A name is 2 to 16 letters or digits.\n"
+    }
+  })
+}
+
+test "when three players want one name at once, one gets it" {
+  with_server(() => {
+    replies = simulate(only: [], () => tasks.map_index(3, i => send("client-{i}", "new ann")))
+    expect replies.count(reply => reply.contains("Welcome, ann.")) == 1
+    expect replies.count(reply => reply.contains("That name is taken.")) == 2
+  })
+}
+
+test "one address can't sign up a mob of witnesses" {
+  with_server(() => {
+    for i in 0..20 { _ = sign_up("sock{i}") }
+    expect send("late", "new sock20").contains("Too many sign-ups")
+  })
+}
+
+test "a stranger's first line closes the connection, and the lines after it aren't run" {
+  with_server(() => {
+    expect write_bytes("stranger", "EHLO there\nnew ann\n", 1s).is_closed()
+    _ = sign_up("ann")
+  })
+}
+
+test "a sign-up that can't be saved doesn't take the name" {
+  with_server(() => {
+    set_disk_fault(:full)
+    expect send("early", "new ann").contains("nothing happened")
+    set_disk_fault(:ok)
+    _ = sign_up("ann")
+  })
+}

@@ -1,0 +1,119 @@
+// Handles one connection. A command gets its reply only once what it did is on disk.
+import codec
+import error
+import net
+import server/auth_throttle
+import server/listener
+import server/rate
+import server/rules
+import ./accounts { Name }
+import ./refusal { Refusal, refuse }
+import ./state { database, State }
+
+const max_line_size = 256
+
+// Each name is a witness, so one address mustn't be able to make a mob of them.
+const sign_ups = rate.Rate { name: "sign-ups", n: 20, per: 1h }
+
+pub const options: listener.Options = listener.Options { idle_timeout: 5m, shutdown_timeout: 4s }
+
+const how_to_sign_in = "Type `new NAME` to start, or `login NAME KEY` to come back."
+
+const greeting = """
+  CONTINUE INTO THE LAKE
+  The valley was flooded for a reservoir years ago. Nobody told the navigation voice.
+  {how_to_sign_in}
+  """
+
+pub fn handle_connection(edit connection: listener.Connection) {
+  connection.send("{greeting}\n")
+  _ = sign_in(edit connection)
+}
+
+// Commands aren't case-sensitive, and nor are names.
+fn words_of(line: [u8]) -> List<Text> {
+  line.utf8_lossy().lower_ascii().words().map(word => copy word)
+}
+
+// Returns none if the connection should be closed.
+fn sign_in(edit connection: listener.Connection) -> Name? {
+  loop {
+    connection.mark_idle()
+    match words_of(connection.read_line(max_line_size)) {
+      [] => {}
+      ["new", word] => if sign_up(edit connection, word) is some(name) { return name }
+      ["login", word, key] => return log_in(edit connection, word, key)
+      ["new", ..] | ["login", ..] | ["help"] => connection.send("{how_to_sign_in}\n")
+
+      // The client may be speaking another protocol, so its later lines mustn't run as commands.
+      else => {
+        connection.send("You have to sign in first. Goodbye.\n")
+        return none
+      }
+    }
+  }
+}
+
+fn sign_up(edit connection: listener.Connection, word: Str) -> Name? {
+  (name, key) = open_account(word, connection.source()) catch refusal {
+    connection.send("{refusal.reason}\n")
+    return none
+  }
+
+  connection.send("Welcome, {name}. Keep this line, which lets you back in:\n")
+  connection.send("  login {name} {key}\n")
+  name
+}
+
+// Returns the new name and its key.
+fn open_account(word: Str, source: u64) -> (Name, Text) {
+  name = Name.of(word) else fail refuse("A name is 2 to 16 letters or digits.")
+  if not rate.spend(sign_ups, "{source}", 1) {
+    fail refuse("Too many sign-ups from your address. Try again later.")
+  }
+
+  key = codec.hex(Random.bytes(16))
+  change(state => state.accounts.open(name, key))
+  (name, key)
+}
+
+fn log_in(edit connection: listener.Connection, word: Str, key: Str) -> Name? {
+  outcome = auth_throttle.attempt(auth_throttle.from_conn(connection.socket), () => {
+    name = try Name.of(word)
+    if database.state().accounts.accepts(name, key) { some(name) } else { none }
+  })
+
+  match outcome {
+    :valid(name) => {
+      connection.send("Welcome back, {name}.\n")
+      return name
+    }
+    :invalid => connection.send("That name and key don't match. Goodbye.\n")
+    :try_later => connection.send("Too many wrong keys from your address. Try again later.\n")
+  }
+
+  none
+}
+
+// Runs `apply` on a draft of the world, and waits until its edits are on disk.
+fn change<T: Copy + Owned>(apply: pure fn(edit State) -> T fails Refusal uses nothing) -> T {
+  database.change(rules.no_caller(), (state, _) => apply(edit state)) catch error.Error(e) {
+    Log.line("can't save a change: {e}")
+    if e.had_no_effect() {
+      fail refuse("The server can't save right now, so nothing happened. Try again later.")
+    }
+
+    fail refuse("The server had trouble saving, so that may or may not have happened.")
+  }
+}
+
+// The listener calls this whenever a connection ends, unless handle_connection returned normally.
+pub fn send_goodbye(socket: net.Conn, reason: listener.EndReason) {
+  match reason {
+    :full => _ = Net.write(socket, "The valley is full. Try again later.\n")
+    :draining => _ = Net.write(socket, "The server is stopping. Goodbye.\n")
+    :idle => _ = Net.write(socket, "You've been quiet for too long. Goodbye.\n")
+    :too_long => _ = Net.write(socket, "That line is too long. Goodbye.\n")
+    :stopped(_) | :closed | :aborted => {}
+  }
+}
