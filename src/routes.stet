@@ -1,10 +1,14 @@
 // Finds a shortest route on a map, which is a list of the legs that may be driven.
 import ./atlas { Leg, Place }
 
-// Whether these legs are all on the map, and lead from one place to the other without a gap.
-pub spec fn is_route(map: [Leg], legs: [Leg], from: Place, to: Place) -> Bool {
+// Whether these legs lead from one place to the other without a gap.
+pub spec fn connects(legs: [Leg], from: Place, to: Place) -> Bool {
   first = legs.first() else return from == to
-  map.has(first) and first.from() == from and is_route(map, legs[1..], first.to(), to)
+  first.from() == from and connects(legs[1..], first.to(), to)
+}
+
+pub spec fn is_route(map: [Leg], legs: [Leg], from: Place, to: Place) -> Bool {
+  connects(legs, from, to) and every leg in legs { map.has(leg) }
 }
 
 pub spec fn length(legs: [Leg]) -> Int { legs.sum(leg => leg.stretch.km) }

@@ -1,0 +1,122 @@
+// Reports, the witnesses who make them, and how much each one weighs.
+import server/store
+
+// Game time, counted from when the world began.
+pub type Minute = Size
+
+// A report loses weight steadily, and is worth nothing once it's this old.
+pub const report_lifetime = 360
+
+// A report is only checked against journeys made this soon after it, since roads do change.
+pub const checking_period = 60
+
+// The motorists all go where they're sent, so they aren't independent, and count as one witness.
+pub type Witness = driver(Text) | motorists
+
+// What a witness has shown the voice about a stretch. It can't tell what kind of vehicle made a
+// journey.
+pub table Finding | is_open: Bool | is_journey: Bool {
+  said_open       | true          | false
+  said_closed     | false         | false
+  got_through     | true          | true
+  sank            | false         | true
+}
+
+pub data Report { finding: Finding, at: Minute, checked_at: Minute? }
+
+// ## Records
+
+pub type Trust = Int where 5 <= it <= 100
+
+const remembered_checks = 10
+
+// Whether each of a driver's latest checked reports was borne out, oldest first.
+pub type Record { checks: List<Bool> = [] } where checks.size <= remembered_checks
+
+pub Record is store.Row
+
+pub fn Record.new() -> Record { Record {} }
+
+pub fn Record.borne_out(self) -> Size { @checks.count(was_right => was_right) }
+
+pub fn Record.contradicted(self) -> Size { @checks.count(was_right => not was_right) }
+
+// Even a known liar counts for a little, so that there's a way back.
+pub fn Record.trust(self) -> Trust { max(50 + 5 * @borne_out() - 15 * @contradicted(), 5) }
+
+pub fn Record.with_check(self, was_right: Bool) -> Record {
+  Record { checks: (copy @checks.last_items(remembered_checks - 1)) + [was_right] }
+}
+
+// ## Weights
+
+pub fn weight(trust: Trust, at: Minute, now: Minute) -> Int {
+  claim 0 <= result <= trust
+  claim if at == now { result == trust }
+  claim if at > now or now - at >= report_lifetime { result == 0 }
+
+  age = now - at
+  if 0 <= age < report_lifetime { trust * (report_lifetime - age) / report_lifetime } else { 0 }
+}
+
+// An older report never outweighs a newer one from a witness whose record is as good.
+pub proof fn age_and_record_count(
+  low: Trust,
+  high: Trust,
+  older: Minute,
+  newer: Minute,
+  now: Minute,
+) {
+  require low <= high, older <= newer <= now
+  claim weight(low, older, now) <= weight(high, newer, now)
+}
+
+// ## The reports about one stretch
+
+// Only each witness's latest report is kept, which is why repeating one adds nothing.
+pub type Dossier { pub readonly reports: Map<Witness, Report> = Map() }
+
+pub Dossier is store.Row
+
+pub fn Dossier.new() -> Dossier { Dossier {} }
+
+pub fn Dossier.file(edit self, witness: Witness, finding: Finding, now: Minute) {
+  claim @reports.get(witness) is some(report) and report.finding == finding and report.at == now
+  claim every other: Witness {
+    other == witness or @reports.get(other) == (old @reports).get(other)
+  }
+
+  // The time of the last check is kept, or repeating a report would get it checked again.
+  checked_at = if @reports.get(witness) is some(earlier) { earlier.checked_at } else { none }
+  @reports[witness] = Report { finding, at: now, checked_at }
+}
+
+fn Report.is_due_a_check(self, now: Minute) -> Bool {
+  is_recent = now - @at < checking_period
+  is_recent and (@checked_at is not some(at) or now - at >= checking_period)
+}
+
+// Checks other drivers' recent reports against a traveler's journey. Returns each driver who was
+// checked, and whether they were borne out.
+pub fn Dossier.check_against(
+  edit self,
+  traveler: Witness,
+  is_open: Bool,
+  now: Minute,
+) -> List<(Text, Bool)> {
+  var verdicts = List<(Text, Bool)>()
+  for witness in @reports.keys() {
+    :driver(name) = witness else continue
+    edit report = @reports[witness]
+    if witness != traveler and report.is_due_a_check(now) {
+      report.checked_at = now
+      verdicts.push((name, report.finding.is_open == is_open))
+    }
+  }
+
+  verdicts
+}
+
+pub fn Dossier.forget_faded(edit self, now: Minute) {
+  @reports.retain((_, report) => now - report.at < report_lifetime)
+}

@@ -1,0 +1,170 @@
+// The navigation voice: the evidence that it has received, what it believes, and how it plans.
+import server/store
+import ./atlas { Place, Stretch }
+import ./evidence { Dossier, Finding, Minute, Record, Report, Trust, Witness }
+import ./routes { Route }
+
+// The old survey never fades, so the voice falls back on it when the reports do.
+pub const survey_weight = 15
+
+pub const trust_in_motorists = 30
+
+pub type Voice {
+  dossiers: store.Table<Text, Dossier> = store.Table(),  // by the stretch's name
+  records: store.Table<Text, Record> = store.Table(),    // by the driver's name
+}
+
+pub Voice is store.Tables
+
+pub fn Voice.new() -> Voice { Voice {} }
+
+pub fn Voice.dossier(self, stretch: Stretch) -> Dossier {
+  @dossiers.get(stretch.name) else Dossier.new()
+}
+
+pub fn Voice.record(self, name: Str) -> Record { @records.get(name) else Record.new() }
+
+pub fn Voice.trust(self, witness: Witness) -> Trust {
+  match witness {
+    :driver(name) => @record(name).trust()
+    :motorists => trust_in_motorists
+  }
+}
+
+// ## Receiving evidence
+
+// Takes a witness's word for it.
+pub fn Voice.hear(edit self, witness: Witness, stretch: Stretch, is_open: Bool, now: Minute) {
+  // Talk changes nobody's record, and nothing that's known about another stretch.
+  claim identical(@records, old @records)
+  claim every other: Stretch {
+    other == stretch or identical(@dossier(other), (old self).dossier(other))
+  }
+
+  // It takes the place of whatever this witness said before, and counts once.
+  claim @balance(stretch, now)
+    == (old self).balance_without(witness, stretch, now)
+      + if is_open { @trust(witness) } else { -@trust(witness) }
+
+  var dossier = @dossier(stretch)
+  dossier.file(witness, if is_open { :said_open } else { :said_closed }, now)
+  @dossiers.put(stretch.name, dossier)
+}
+
+// Notes a journey, and checks other drivers' recent reports against it. Returns each driver who was
+// checked, and whether they were borne out.
+pub fn Voice.observe(
+  edit self,
+  traveler: Witness,
+  stretch: Stretch,
+  got_through: Bool,
+  now: Minute,
+) -> List<(Text, Bool)> {
+  // A journey takes the place of whatever this witness showed before, too.
+  claim @dossier(stretch).reports.get(traveler) is some(report)
+    and report.finding.is_open == got_through
+    and report.at == now
+
+  var dossier = @dossier(stretch)
+  verdicts = dossier.check_against(traveler, got_through, now)
+  dossier.file(traveler, if got_through { :got_through } else { :sank }, now)
+  @dossiers.put(stretch.name, dossier)
+  for (name, was_right) in verdicts { @records.put(name, @record(name).with_check(was_right)) }
+  verdicts
+}
+
+pub fn Voice.forget_faded(edit self, now: Minute) {
+  for stretch in Stretch.all {
+    _ = @dossiers.update(stretch.name, dossier => dossier.forget_faded(now))
+  }
+}
+
+// ## Belief
+
+// One witness's part in the voice's belief about a stretch. The weight is negative if it's against.
+pub data Testimony { witness: Witness, report: Report, weight: Int }
+
+spec fn Voice.vote(self, witness: Witness, report: Report, now: Minute) -> Int {
+  weight = evidence.weight(@trust(witness), report.at, now)
+  if report.finding.is_open { weight } else { -weight }
+}
+
+spec fn survey_vote(stretch: Stretch) -> Int {
+  if stretch.survey_name is none { 0 } else { survey_weight }
+}
+
+// The weight of the evidence for a road, less the weight against it.
+pub spec fn Voice.balance(self, stretch: Stretch, now: Minute) -> Int {
+  survey_vote(stretch)
+    + @dossier(stretch).reports.entry_list().sum(entry => @vote(entry.key, entry.value, now))
+}
+
+// What the balance would be if this witness had never been heard from.
+pub spec fn Voice.balance_without(self, witness: Witness, stretch: Stretch, now: Minute) -> Int {
+  report = @dossier(stretch).reports.get(witness) else return @balance(stretch, now)
+  @balance(stretch, now) - @vote(witness, report, now)
+}
+
+// All that the voice decides by. It's also what a player who asks why is shown.
+pub data Case { survey: Int, testimony: List<Testimony> }
+
+pub fn Case.is_convincing(self) -> Bool { @survey + @testimony.sum(one => one.weight) > 0 }
+
+pub fn Voice.case_for(self, stretch: Stretch, now: Minute) -> Case {
+  claim result.survey + result.testimony.sum(one => one.weight) == @balance(stretch, now)
+
+  // Nobody testifies twice, or for more than their record allows.
+  claim result.testimony.all_distinct(one => one.witness)
+  claim every one in result.testimony { one.weight.abs() <= @trust(one.witness) }
+
+  testimony = @dossier(stretch).reports.entry_list().map(entry => {
+    weight = evidence.weight(@trust(entry.key), entry.value.at, now)
+    Testimony {
+      witness: entry.key,
+      report: entry.value,
+      weight: if entry.value.finding.is_open { weight } else { -weight },
+    }
+  })
+
+  Case { survey: if stretch.survey_name is none { 0 } else { survey_weight }, testimony }
+}
+
+// In a tie, the voice plays safe and doesn't believe in the road.
+pub fn Voice.believes(self, stretch: Stretch, now: Minute) -> Bool {
+  claim result == (@balance(stretch, now) > 0)
+
+  @case_for(stretch, now).is_convincing()
+}
+
+// ## Planning
+
+pub fn Voice.believed_roads(self, now: Minute) -> List<Stretch> {
+  claim every stretch: Stretch { result.has(stretch) == (@balance(stretch, now) > 0) }
+
+  Stretch.all.filter(stretch => @believes(stretch, now))
+}
+
+// Whether these legs lead from one place to the other, on roads that the evidence favors.
+pub spec fn Voice.is_believed_route(
+  self,
+  legs: [atlas.Leg],
+  from: Place,
+  to: Place,
+  now: Minute,
+) -> Bool {
+  routes.connects(legs, from, to) and every leg in legs { @balance(leg.stretch, now) > 0 }
+}
+
+pub fn Voice.route(self, from: Place, to: Place, now: Minute) -> Route? {
+  claim if result is some(route) {
+    @is_believed_route(route.legs, from, to, now) and route.km == routes.length(route.legs)
+  }
+
+  claim every other: List<atlas.Leg> {
+    if @is_believed_route(other, from, to, now) {
+      result is some(route) and route.km <= routes.length(other)
+    }
+  }
+
+  routes.shortest(atlas.legs_of(@believed_roads(now)), from, to)
+}
