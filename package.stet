@@ -5,3 +5,6 @@ limits src/main.stet
   may listen on $--listen
   may read $BACKUP_SENT
   may edit $--data, data
+
+  // The voice, its evidence and its planner can't call on the real terrain.
+  only src/state, src/clock, src/views may use src/terrain.stet

@@ -1,4 +1,4 @@
-// lake --listen HOST:PORT [--data DIR]
+// lake --listen HOST:PORT [--data DIR] [--minute DURATION]
 //
 // The server of Continue Into the Lake. README.md says how to play.
 import cli
@@ -7,12 +7,16 @@ import system
 import tasks
 import server/listener
 import server/saved_state
+import ./clock
 import ./state { database }
 import ./talk
 
+type MinuteLength = Duration where it >= 10ms, "has to be at least 10ms"
+
 data Options is cli.Cli {
-  listen: net.Address,  // where players connect
-  data: cli.File?,      // the folder that holds the world (data by default)
+  listen: net.Address,        // where players connect
+  data: cli.File?,            // the folder that holds the world (data by default)
+  minute: MinuteLength = 1s,  // how long a minute of the game lasts
 }
 
 fn run_listener(options: Options) {
@@ -24,6 +28,7 @@ fn run_listener(options: Options) {
     port => Console.line("listening on {address.line_with_port(port)}"),
     connection => talk.handle_connection(edit connection),
     talk.send_goodbye,
+    background: () => clock.run(options.minute),
   )
   if not has_listened { tasks.quit(1) }
 }

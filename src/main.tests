@@ -1,6 +1,6 @@
 // These tests run the real main on a simulated network, disk and clock.
 import tasks
-import server/scenarios { power_loss, set_disk_fault, start, write_bytes }
+import server/scenarios { power_loss, set_disk_fault, start, wait, write_bytes }
 
 with scenarios
 
@@ -73,5 +73,27 @@ test "a sign-up that can't be saved doesn't take the name" {
     expect send("early", "new ann").contains("nothing happened")
     set_disk_fault(:ok)
     _ = sign_up("ann")
+  })
+}
+
+test "the world's clock runs by itself, and stands still while the server is down" {
+  with_server(() => {
+    login = sign_up("ann")
+    wait(30s)
+    expect send("ann", "LOOK")
+      .contains("08:30 at the Village. The reservoir is 45% full and rising.")
+    power_loss()
+    wait(5m)
+    start([])
+    expect send("again", login).contains("08:30 at the Village.")
+  })
+}
+
+test "a typo doesn't end the game, but quit does" {
+  with_server(() => {
+    _ = sign_up("ann")
+    expect send("ann", "lok").starts_with("I don't understand that.")
+    reply = write_bytes("ann", "quit\n", 1s)
+    expect reply.bytes() == "Goodbye.\n" and reply.is_closed()
   })
 }

@@ -7,8 +7,10 @@ import server/listener
 import server/rate
 import server/rules
 import ./accounts { Name }
+import ./commands
 import ./refusal { Refusal, refuse }
 import ./state { database, State }
+import ./views
 
 const max_line_size = 256
 
@@ -27,7 +29,31 @@ const greeting = """
 
 pub fn handle_connection(edit connection: listener.Connection) {
   connection.send("{greeting}\n")
-  _ = sign_in(edit connection)
+  name = sign_in(edit connection) else return
+  connection.idle_timeout = 1h  // A player may just be watching.
+  connection.send("{views.look(database.state(), name)}\nType `help` for the commands.\n")
+  play(edit connection, name)
+}
+
+fn play(edit connection: listener.Connection, name: Str) {
+  loop {
+    connection.mark_idle()  // A shutdown doesn't wait for a connection that is between commands.
+    words = words_of(connection.read_line(max_line_size))
+    if words.is_empty() { continue }
+
+    reply = {
+      match commands.parse(words) {
+        :query(query) => commands.answer(database.state(), name, query)
+        :quit => break
+      }
+    } catch refusal {
+      refusal.reason
+    }
+
+    connection.send("{reply}\n")
+  }
+
+  connection.send("Goodbye.\n")
 }
 
 // Commands aren't case-sensitive, and nor are names.
@@ -73,7 +99,7 @@ fn open_account(word: Str, source: u64) -> (Name, Text) {
   }
 
   key = codec.hex(Random.bytes(16))
-  change(state => state.accounts.open(name, key))
+  change(state => state.sign_up(name, key))
   (name, key)
 }
 

@@ -1,0 +1,41 @@
+// Lets a test play in a world of its own, with no server.
+import random
+import ./accounts { Name }
+import ./atlas { Place }
+import ./clock
+import ./commands
+import ./state { State }
+import ./terrain { Level, Terrain }
+
+// Returns a world in which ann and bo are at the same place.
+pub fn world_at(place: Place, level: Level) -> State {
+  var state = State { terrain: Terrain.new(level, level) }
+  for name in ["ann", "bo"] {
+    state.sign_up(Name.of(name) else panic("a bad name"), "key")
+    _ = state.drivers.update(name, driver => { driver.place = place })
+  }
+
+  state
+}
+
+// Lets time pass, while the water stays where it is.
+pub fn pass(edit state: State, minutes: Int) {
+  terrain = copy state.terrain
+  var rng = random.new(state.now)
+  for _ in 0..minutes {
+    clock.tick(edit state, edit rng)
+    state.terrain = terrain
+  }
+}
+
+// Runs a line as the server does, and returns the reply.
+pub fn play(edit state: State, name: Str, line: Str) -> Text {
+  run(edit state, name, line) catch refusal { refusal.reason }
+}
+
+fn run(edit state: State, name: Str, line: Str) -> Text {
+  match commands.parse(line.words().map(word => copy word)) {
+    :query(query) => commands.answer(state, name, query)
+    :quit => ""
+  }
+}

@@ -1,0 +1,48 @@
+// What a player is shown.
+import ./atlas
+import ./evidence { Minute }
+import ./state { State }
+
+// The world begins at eight in the morning.
+pub fn time_of_day(minute: Minute) -> Text {
+  "{((8 + minute / 60) % 24).zero_pad(2)}:{(minute % 60).zero_pad(2)}"
+}
+
+// A driver sees the real state of each way out, beside what the voice thinks of it.
+pub fn look(state: State, name: Str) -> Text {
+  driver = state.driver(name)
+  terrain = state.terrain
+  trend = match (terrain.heading_for - terrain.level).sign() {
+    1 => "rising"
+    -1 => "falling"
+    else => "steady"
+  }
+
+  var lines: List<Text> = [
+    "{time_of_day(state.now)} at {driver.place.title}. The reservoir is {terrain.level}% full and {trend}.",
+  ]
+
+  for leg in atlas.legs_from(driver.place).sorted_by(leg => leg.to().name) {
+    seen = match terrain.surface(leg.stretch) {
+      :dry => "dry road"
+      :flooded => "flooded road"
+      :lake => "open water"
+    }
+
+    believes = state.voice.believes(leg.stretch, state.now)
+    opinion = if believes == terrain.is_dry(leg.stretch) {
+      ""
+    } else if believes {
+      "(the voice thinks you can drive it)"
+    } else {
+      "(the voice thinks you can't)"
+    }
+
+    lines.push(
+      "  {leg.to().name.pad_end(9)} {leg.stretch.km} km  {seen.pad_end(13)} {opinion}".trim_end()
+    )
+  }
+
+  lines.push("You have ${driver.cash}.")
+  lines.join("\n")
+}

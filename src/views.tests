@@ -1,0 +1,16 @@
+import ./helpers { pass, play, world_at }
+
+expect time_of_day(0) == "08:00" and time_of_day(16 * 60 + 5) == "00:05"
+
+test "a driver sees the truth, and where the voice is wrong about it" {
+  var state = world_at(:village, 45)
+  pass(edit state, 2)
+  expect play(edit state, "ann", "look") == """
+    08:02 at the Village. The reservoir is 45% full and steady.
+      boatyard  5 km  dry road
+      farm      3 km  dry road
+      island    3 km  dry road
+      pub       6 km  flooded road  (the voice thinks you can drive it)
+    You have $30.
+    """
+}
