@@ -50,6 +50,8 @@ pub table Stretch  | a: Place  | b: Place  | km: Km | survey_name: Str? {
   island_dam       | :island   | :dam      | 8      | none
 }
 
+pub fn Stretch.label(self) -> Text { "{@a.name}-{@b.name}" }
+
 // A stretch, taken in one direction.
 pub data Leg { stretch: Stretch, is_reversed: Bool }
 

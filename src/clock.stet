@@ -2,11 +2,13 @@
 import random { Rng }
 import tasks
 import server/rules
+import ./driving
 import ./state { database, State }
 
 pub fn tick(edit state: State, edit rng: Rng) {
   state.now += 1
   state.terrain.advance(state.now, edit rng)
+  driving.advance(edit state)
   if state.now % 60 == 0 { state.voice.forget_faded(state.now) }
 }
 

@@ -1,4 +1,20 @@
 // A player's van, and what it's doing.
-import ./atlas { Place }
+import ./atlas { Leg, Place }
+import ./evidence { Minute }
 
-pub data Driver { place: Place = :village, cash: Size = 30 }
+// Something that takes time, during which the driver can't start anything else.
+pub type Task = driving(Leg)
+
+pub type Activity =
+  | parked
+  | at_edge(Leg)  // stopped where this leg goes into the water
+  | busy(task: Task, until: Minute)
+
+// `place` is where the van is, or else where it last set off from.
+pub data Driver { place: Place = :village, activity: Activity = :parked, cash: Size = 30 }
+
+pub fn Task.description(self) -> Text {
+  match self {
+    :driving(leg) => "driving to {leg.to().title}"
+  }
+}

@@ -30,12 +30,18 @@ pub fn pass(edit state: State, minutes: Int) {
 
 // Runs a line as the server does, and returns the reply.
 pub fn play(edit state: State, name: Str, line: Str) -> Text {
-  run(edit state, name, line) catch refusal { refusal.reason }
+  var draft = copy state
+  reply = run(edit draft, name, line) catch refusal { return refusal.reason }
+  state = draft
+  reply
 }
 
 fn run(edit state: State, name: Str, line: Str) -> Text {
   match commands.parse(line.words().map(word => copy word)) {
     :query(query) => commands.answer(state, name, query)
-    :quit => ""
+    :action(action) => commands.perform(edit state, name, action)
+    :radio(_) | :quit => ""
   }
 }
+
+pub fn news_for(state: State, name: Str) -> List<Text> { state.news.since(0, name, false) }

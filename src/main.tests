@@ -13,6 +13,9 @@ fn send(connection: Str, line: Str) -> Text {
   write_bytes(connection, "{line}\n", 2s).bytes().utf8_lossy()
 }
 
+// Returns what has arrived on the named connection.
+fn receive(connection: Str) -> Text { write_bytes(connection, "", 200ms).bytes().utf8_lossy() }
+
 // Signs up on a connection of the same name, and returns the line that logs in again.
 fn sign_up(name: Str) -> Text {
   reply = send(name, "new {name}")
@@ -95,5 +98,27 @@ test "a typo doesn't end the game, but quit does" {
     expect send("ann", "lok").starts_with("I don't understand that.")
     reply = write_bytes("ann", "quit\n", 1s)
     expect reply.bytes() == "Goodbye.\n" and reply.is_closed()
+  })
+}
+
+test "a driver is told of an arrival without asking, and nobody else is" {
+  with_server(() => {
+    _ = sign_up("ann")
+    _ = sign_up("bo")
+    expect send("ann", "drive farm").contains("You set off for the Farm (3 min).")
+    wait(4s)
+    expect receive("ann").contains("You reach the Farm.\n")
+    expect not receive("bo").contains("You reach")
+  })
+}
+
+test "two connections under one name share one van" {
+  with_server(() => {
+    _ = send("twin", sign_up("ann"))
+    (first, second) = simulate(
+      only: [],
+      () => tasks.all(() => send("ann", "drive farm"), () => send("twin", "drive island")),
+    )
+    expect first.contains("You set off") != second.contains("You set off")
   })
 }

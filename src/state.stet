@@ -2,8 +2,10 @@
 import server/saved_state
 import server/store
 import ./accounts { Accounts, Name }
+import ./atlas { Stretch }
 import ./drivers { Driver }
-import ./evidence { Minute }
+import ./evidence { Minute, Witness }
+import ./news { News }
 import ./terrain { Terrain }
 import ./voice { Voice }
 
@@ -13,6 +15,7 @@ pub data State {
   voice: Voice = Voice.new(),
   accounts: Accounts = Accounts.new(),
   drivers: store.Table<Text, Driver> = store.Table(),
+  news: News = News.new(),
 }
 
 pub State is store.Tables
@@ -32,4 +35,16 @@ pub fn State.sign_up(edit self, name: Name, key: Str) {
 
 pub fn State.driver(self, name: Str) -> Driver {
   @drivers.get(name) else panic("a driver is added at sign-up, and never removed")
+}
+
+// Shows the voice a journey, and tells each driver whose report it bears out or contradicts.
+pub fn State.record_journey(edit self, traveler: Witness, stretch: Stretch, got_through: Bool) {
+  for (name, was_right) in @voice.observe(traveler, stretch, got_through, @now) {
+    verdict = if was_right { "was borne out" } else { "was contradicted" }
+    trust = @voice.record(name).trust()
+    @news.tell(
+      name,
+      "VOICE: Your evidence on {stretch.label()} {verdict}. My trust in you is {trust}.",
+    )
+  }
 }

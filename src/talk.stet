@@ -31,19 +31,32 @@ pub fn handle_connection(edit connection: listener.Connection) {
   connection.send("{greeting}\n")
   name = sign_in(edit connection) else return
   connection.idle_timeout = 1h  // A player may just be watching.
+  seen = database.state().news.latest
   connection.send("{views.look(database.state(), name)}\nType `help` for the commands.\n")
-  play(edit connection, name)
+  play(edit connection, name, seen)
 }
 
-fn play(edit connection: listener.Connection, name: Str) {
+fn play(edit connection: listener.Connection, name: Str, first_seen: Int) {
+  var seen = first_seen, has_radio = true
   loop {
+    seen = send_news(edit connection, name, seen, has_radio)
+    news = database.watch(state => state.news.latest != seen) catch _ {
+      fail listener.EndReason.aborted
+    }
+
     connection.mark_idle()  // A shutdown doesn't wait for a connection that is between commands.
-    words = words_of(connection.read_line(max_line_size))
+    line = connection.read_line_or(max_line_size, news.key, () => news.is_due()) else continue
+    words = words_of(line)
     if words.is_empty() { continue }
 
     reply = {
       match commands.parse(words) {
         :query(query) => commands.answer(database.state(), name, query)
+        :action(action) => change(state => commands.perform(edit state, name, action))
+        :radio(is_on) => {
+          has_radio = is_on
+          if is_on { "The radio is on." } else { "The radio is off." }
+        }
         :quit => break
       }
     } catch refusal {
@@ -54,6 +67,15 @@ fn play(edit connection: listener.Connection, name: Str) {
   }
 
   connection.send("Goodbye.\n")
+}
+
+// Sends what has happened since the item numbered `seen`, and returns the latest number.
+fn send_news(edit connection: listener.Connection, name: Str, seen: Int, has_radio: Bool) -> Int {
+  state = database.state()
+  items = state.news.since(seen, name, has_radio)
+  latest = state.news.latest
+  for item in items { connection.send("{item}\n") }
+  latest
 }
 
 // Commands aren't case-sensitive, and nor are names.

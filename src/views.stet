@@ -11,6 +11,10 @@ pub fn time_of_day(minute: Minute) -> Text {
 // A driver sees the real state of each way out, beside what the voice thinks of it.
 pub fn look(state: State, name: Str) -> Text {
   driver = state.driver(name)
+  if driver.activity is :busy(task, until) {
+    return "{time_of_day(state.now)}. You're {task.description()}, with {until - state.now} min to go."
+  }
+
   terrain = state.terrain
   trend = match (terrain.heading_for - terrain.level).sign() {
     1 => "rising"

@@ -1,0 +1,66 @@
+// Players' journeys. Each one is settled against the real terrain, and the voice is only told how
+// it ended.
+import ./atlas { Leg, Place }
+import ./drivers { Driver, Task }
+import ./refusal { refuse }
+import ./state { State }
+
+// Returns a driver who is free to start something.
+pub fn free_driver(state: State, name: Str) -> Driver {
+  driver = state.driver(name)
+  if driver.activity is :busy(task, until) {
+    fail refuse("You're {task.description()}, with {until - state.now} min to go.")
+  }
+
+  driver
+}
+
+pub fn way_out(from: Place, to: Place) -> Leg {
+  if from == to { fail refuse("You're at {to.title} already.") }
+  atlas.leg_between(from, to)
+    else fail refuse("There's no direct way from {from.title} to {to.title}.")
+}
+
+pub fn drive(edit state: State, name: Str, to: Place) -> Text {
+  var driver = free_driver(state, name)
+  reply = set_off(state, edit driver, way_out(driver.place, to))
+  state.drivers.put(name, driver)
+  reply
+}
+
+// A van covers a kilometer a minute. If a road is dry when it sets off, it gets through.
+fn set_off(state: State, edit driver: Driver, leg: Leg) -> Text {
+  if not state.terrain.is_dry(leg.stretch) {
+    driver.activity = :at_edge(leg)
+    return "You brake at the water's edge."
+  }
+
+  driver.activity = :busy(:driving(leg), state.now + leg.stretch.km)
+  "You set off for {leg.to().title} ({leg.stretch.km} min)."
+}
+
+// Ends each task whose time is up.
+pub fn advance(edit state: State) {
+  var due = List<(Text, Task)>()
+  for row in state.drivers.all() {
+    if row.value().activity is :busy(task, until) and until <= state.now {
+      due.push((row.key(), task))
+    }
+  }
+
+  for (name, task) in due { finish(edit state, name, task) }
+}
+
+fn finish(edit state: State, name: Str, task: Task) {
+  var driver = state.driver(name)
+  driver.activity = :parked
+  match task {
+    :driving(leg) => {
+      driver.place = leg.to()
+      state.news.tell(name, "You reach {driver.place.title}.")
+      state.record_journey(:driver(name), leg.stretch, true)
+    }
+  }
+
+  state.drivers.put(name, driver)
+}

@@ -1,0 +1,30 @@
+import ./helpers { news_for, pass, play, world_at }
+
+test "a drive takes a minute a kilometer, and the voice learns of it only on arrival" {
+  var state = world_at(:farm, 0)
+  expect play(edit state, "ann", "drive boatyard") == "You set off for the Boatyard (8 min)."
+  pass(edit state, 7)
+  expect play(edit state, "ann", "drive pub") == "You're driving to the Boatyard, with 1 min to go."
+  expect not state.voice.believes(:farm_boatyard, state.now)
+
+  pass(edit state, 1)
+  expect state.driver("ann").place == :boatyard and state.driver("bo").place == :farm
+  expect news_for(state, "ann") == ["You reach the Boatyard."] and news_for(state, "bo") == []
+  expect state.voice.believes(:farm_boatyard, state.now)
+}
+
+test "a van stops at the water, and the voice learns nothing from that" {
+  var state = world_at(:pub, 40)
+  expect play(edit state, "ann", "drive {each("village", "chapel")}")
+    .starts_with("You brake at the water's edge.")
+  pass(edit state, 10)
+  expect state.driver("ann").place == :pub and state.voice.believes(:village_pub, state.now)
+  expect play(edit state, "ann", "drive m") == "You set off for the Mill (4 min)."
+}
+
+test "a drive is to a neighboring place" {
+  var state = world_at(:pub, 0)
+  expect play(edit state, "ann", "drive dam") == "There's no direct way from the Pub to the Dam."
+  expect play(edit state, "ann", "drive pub") == "You're at the Pub already."
+  expect play(edit state, "ann", "drive moon").starts_with("There's no such place.")
+}
