@@ -2,14 +2,28 @@
 import random { Rng }
 import tasks
 import server/rules
+import ./atlas { Stretch }
 import ./driving
+import ./speech
 import ./state { database, State }
 
 pub fn tick(edit state: State, edit rng: Rng) {
   state.now += 1
   state.terrain.advance(state.now, edit rng)
   driving.advance(edit state)
+  announce_changes_of_mind(edit state)
   if state.now % 60 == 0 { state.voice.forget_faded(state.now) }
+}
+
+fn announce_changes_of_mind(edit state: State) {
+  roads = state.voice.believed_roads(state.now)
+  for stretch in Stretch.all {
+    if roads.has(stretch) != state.announced_roads.has(stretch) {
+      state.news.broadcast(speech.change_of_mind(stretch, roads.has(stretch)))
+    }
+  }
+
+  state.announced_roads = roads
 }
 
 // Runs until it's canceled. The world stands still for as long as it can't be saved.

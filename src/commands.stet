@@ -2,20 +2,24 @@
 import ./atlas { Place }
 import ./driving
 import ./refusal { refuse }
+import ./speech
 import ./state { State }
 import ./views
 
 // A query only reads the world.
-pub type Query = help | look
+pub type Query = help | look | why(from: Place?, to: Place)
 
 // An action changes it.
-pub type Action = drive(Place)
+pub type Action = drive(Place) | report(to: Place, is_open: Bool)
 
 pub type Command = query(Query) | action(Action) | radio(is_on: Bool) | quit
 
 const help = """
   look                 where you are, and what the ways out are really like
   drive PLACE          drive to a neighboring place
+  report PLACE closed  tell the voice that the way from here to there is closed
+  report PLACE open    or that it's open (it has no way to look)
+  why [PLACE] PLACE    ask why the voice does or doesn't believe in a road
   radio on|off         hear the valley's news, or not
   quit                 leave (your van stays where it is)
   """
@@ -25,6 +29,10 @@ pub fn parse(words: [Text]) -> Command {
     ["help" | "?"] => :query(:help)
     ["look" | "l"] => :query(:look)
     ["drive", place] => :action(:drive(parse_place(place)))
+    ["report", place, "open"] => :action(:report(parse_place(place), true))
+    ["report", place, "closed"] => :action(:report(parse_place(place), false))
+    ["why", to] => :query(:why(none, parse_place(to)))
+    ["why", from, to] => :query(:why(parse_place(from), parse_place(to)))
     ["radio", "on"] => :radio(true)
     ["radio", "off"] => :radio(false)
     ["quit"] => :quit
@@ -41,11 +49,20 @@ pub fn answer(state: State, name: Str, query: Query) -> Text {
   match query {
     :help => help
     :look => views.look(state, name)
+    :why(from, to) => why(state, from else state.driver(name).place, to)
   }
+}
+
+fn why(state: State, from: Place, to: Place) -> Text {
+  leg = atlas.leg_between(from, to) else fail refuse(
+    "Name the two ends of one road. No single stretch joins {from.title} to {to.title}."
+  )
+  speech.why(state.voice, leg.stretch, state.now)
 }
 
 pub fn perform(edit state: State, name: Str, action: Action) -> Text {
   match action {
     :drive(to) => driving.drive(edit state, name, to)
+    :report(to, is_open) => driving.report(edit state, name, to, is_open)
   }
 }

@@ -3,6 +3,7 @@
 import ./atlas { Leg, Place }
 import ./drivers { Driver, Task }
 import ./refusal { refuse }
+import ./speech
 import ./state { State }
 
 // Returns a driver who is free to start something.
@@ -37,6 +38,13 @@ fn set_off(state: State, edit driver: Driver, leg: Leg) -> Text {
 
   driver.activity = :busy(:driving(leg), state.now + leg.stretch.km)
   "You set off for {leg.to().title} ({leg.stretch.km} min)."
+}
+
+// A driver has to be at one end of the stretch, but needn't tell the truth.
+pub fn report(edit state: State, name: Str, to: Place, is_open: Bool) -> Text {
+  stretch = way_out(free_driver(state, name).place, to).stretch
+  state.voice.hear(:driver(name), stretch, is_open, state.now)
+  speech.acknowledge(state.voice, stretch, is_open, state.now)
 }
 
 // Ends each task whose time is up.

@@ -28,3 +28,28 @@ test "a drive is to a neighboring place" {
   expect play(edit state, "ann", "drive pub") == "You're at the Pub already."
   expect play(edit state, "ann", "drive moon").starts_with("There's no such place.")
 }
+
+test "a false closure is believed, until someone drives the road and the liar loses trust" {
+  var state = world_at(:pub, 0)
+  expect play(edit state, "ann", "report mill closed")
+    == "VOICE: Thank you. I have pub-mill as closed."
+  _ = play(edit state, "bo", "drive mill")
+  pass(edit state, 4)
+  expect news_for(state, "ann")
+    == ["VOICE: Your evidence on pub-mill was contradicted. My trust in you is 35."]
+  expect play(edit state, "ann", "report mill closed").starts_with("VOICE: Noted, but I still")
+  expect play(edit state, "bo", "why pub") == play(edit state, "ann", "why m p")
+
+  radio = state.news.since(0, "nobody", true).filter(item => item.contains("the Pub and the Mill"))
+  expect radio == [
+    "[radio] VOICE: There is no longer a road between the Pub and the Mill.",
+    "[radio] VOICE: Good news. There is a road between the Pub and the Mill.",
+  ]
+}
+
+test "a driver can only report on a way out of where they're parked" {
+  var state = world_at(:pub, 0)
+  expect play(edit state, "ann", "report dam open").starts_with("There's no direct way")
+  _ = play(edit state, "ann", "drive mill")
+  expect play(edit state, "ann", "report chapel open").starts_with("You're driving")
+}

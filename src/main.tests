@@ -122,3 +122,40 @@ test "two connections under one name share one van" {
     expect first.contains("You set off") != second.contains("You set off")
   })
 }
+
+test "reports that race, from two connections under one name, make one witness" {
+  with_server(() => {
+    _ = send("twin", sign_up("ann"))
+    _ = sign_up("bo")
+    _ = simulate(only: [], () => {
+      tasks.map(["ann", "twin", "bo"], connection => send(connection, "report pub closed"))
+    })
+
+    reply = send("bo", "why pub")
+    expect reply.count("ann reported it closed") == 1 and reply.count("bo reported it closed") == 1
+  })
+}
+
+test "the radio announces a change of mind, unless it's off" {
+  with_server(() => {
+    for name in ["ann", "bo", "cy"] { _ = sign_up(name) }
+    expect send("cy", "radio off").ends_with("The radio is off.\n")
+    _ = send("ann", "report farm closed")
+    wait(2s)
+    expect receive("bo").contains("[radio] VOICE: There is no longer a road between the Farm")
+    expect receive("cy") == ""
+  })
+}
+
+// This runs many times, with a crash, a power loss or a bad disk at each step in turn.
+test "whatever fails, a report that the voice thanked you for is kept" {
+  with_server(() => {
+    login = sign_up("ann")
+    reply = simulate(() => send("ann", "report farm closed"))
+
+    expect send("again", login).contains("Welcome back")
+    is_kept = send("again", "why farm").contains("ann reported it closed")
+    expect if reply.contains("Thank you") { is_kept } else { true }
+    expect if reply.contains("nothing happened") { not is_kept } else { true }
+  })
+}

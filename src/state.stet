@@ -16,6 +16,9 @@ pub data State {
   accounts: Accounts = Accounts.new(),
   drivers: store.Table<Text, Driver> = store.Table(),
   news: News = News.new(),
+
+  // The roads that the radio last said the voice believes in.
+  announced_roads: List<Stretch> = Stretch.all.filter(stretch => stretch.survey_name is not none),
 }
 
 pub State is store.Tables

@@ -1,6 +1,7 @@
 // What a player is shown.
 import ./atlas
 import ./evidence { Minute }
+import ./speech
 import ./state { State }
 
 // The world begins at eight in the morning.
@@ -47,6 +48,6 @@ pub fn look(state: State, name: Str) -> Text {
     )
   }
 
-  lines.push("You have ${driver.cash}.")
+  lines.push("You have ${driver.cash}. Your record is {speech.record_of(state.voice, name)}.")
   lines.join("\n")
 }

@@ -11,6 +11,6 @@ test "a driver sees the truth, and where the voice is wrong about it" {
       farm      3 km  dry road
       island    3 km  dry road
       pub       6 km  flooded road  (the voice thinks you can drive it)
-    You have $30.
+    You have $30. Your record is trust 50: 0 borne out, 0 contradicted.
     """
 }

@@ -1,0 +1,72 @@
+// What the voice says. Like the voice itself, this is never given the terrain.
+import ./atlas { Stretch }
+import ./evidence { Finding, Minute }
+import ./voice { Testimony, Voice }
+
+// The rest are summed up on one line.
+const witnesses_listed = 12
+
+table deed(finding: Finding) -> Str {
+  :said_open   => "reported it open"
+  :said_closed => "reported it closed"
+  :got_through => "drove it"
+  :sank        => "sank on it"
+}
+
+fn signed(weight: Int) -> Text {
+  (if weight > 0 { "+{weight}" } else { "{weight}" }).pad_start(5)
+}
+
+pub fn record_of(voice: Voice, name: Str) -> Text {
+  record = voice.record(name)
+  "trust {record.trust()}: {record.borne_out()} borne out, {record.contradicted()} contradicted"
+}
+
+fn testimony_line(voice: Voice, testimony: Testimony, now: Minute) -> Text {
+  what = "{deed(testimony.report.finding)} {now - testimony.report.at} min ago"
+  match testimony.witness {
+    :driver(name) => "{signed(testimony.weight)}  {name} {what} ({record_of(voice, name)})"
+    :motorists => "{signed(testimony.weight)}  the motorists {what} (one witness, trust {voice.trust(:motorists)})"
+  }
+}
+
+pub fn why(voice: Voice, stretch: Stretch, now: Minute) -> Text {
+  case = voice.case_for(stretch, now)
+  verdict = if case.is_convincing() { "There is a road" } else { "There is no road" }
+  var lines: List<Text> = ["VOICE: {verdict} between {stretch.a.title} and {stretch.b.title}."]
+
+  heard = case.testimony.filter(one => one.weight != 0).sorted_by(one => -one.weight.abs())
+  for one in heard.first_items(witnesses_listed) { lines.push(testimony_line(voice, one, now)) }
+  if heard.size > witnesses_listed {
+    rest = heard[witnesses_listed..]
+    lines.push("{signed(rest.sum(one => one.weight))}  {rest.size} more, taken together")
+  }
+
+  lines.push(match stretch.survey_name {
+    some(road) => "{signed(case.survey)}  my survey of 1961 shows {road}"
+    none => "{signed(case.survey)}  my survey of 1961 shows nothing there"
+  })
+
+  total = case.survey + case.testimony.sum(one => one.weight)
+  lines.push("{signed(total)}  in all, and I believe in anything above 0")
+  lines.join("\n")
+}
+
+pub fn acknowledge(voice: Voice, stretch: Stretch, is_open: Bool, now: Minute) -> Text {
+  believes = voice.believes(stretch, now)
+  opinion = if believes { "open" } else { "closed" }
+  if believes == is_open {
+    return "VOICE: Thank you. I have {stretch.label()} as {opinion}."
+  }
+
+  "VOICE: Noted, but I still have {stretch.label()} as {opinion}. You may ask why."
+}
+
+pub fn change_of_mind(stretch: Stretch, believes: Bool) -> Text {
+  ends = "between {stretch.a.title} and {stretch.b.title}"
+  if believes {
+    "VOICE: Good news. There is a road {ends}."
+  } else {
+    "VOICE: There is no longer a road {ends}."
+  }
+}
