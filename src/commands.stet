@@ -7,15 +7,18 @@ import ./state { State }
 import ./views
 
 // A query only reads the world.
-pub type Query = help | look | why(from: Place?, to: Place)
+pub type Query = help | look | route(Place) | why(from: Place?, to: Place)
 
 // An action changes it.
-pub type Action = drive(Place) | report(to: Place, is_open: Bool)
+pub type Action = drive(Place) | go(Place?) | stop | report(to: Place, is_open: Bool)
 
 pub type Command = query(Query) | action(Action) | radio(is_on: Bool) | quit
 
 const help = """
   look                 where you are, and what the ways out are really like
+  route PLACE          ask the voice for the way
+  go [PLACE]           drive wherever the voice says, until you arrive or meet water
+  stop                 stop obeying it at the next place
   drive PLACE          drive to a neighboring place
   report PLACE closed  tell the voice that the way from here to there is closed
   report PLACE open    or that it's open (it has no way to look)
@@ -28,6 +31,10 @@ pub fn parse(words: [Text]) -> Command {
   match words {
     ["help" | "?"] => :query(:help)
     ["look" | "l"] => :query(:look)
+    ["route", place] => :query(:route(parse_place(place)))
+    ["go"] => :action(:go(none))
+    ["go", place] => :action(:go(parse_place(place)))
+    ["stop"] => :action(:stop)
     ["drive", place] => :action(:drive(parse_place(place)))
     ["report", place, "open"] => :action(:report(parse_place(place), true))
     ["report", place, "closed"] => :action(:report(parse_place(place), false))
@@ -49,6 +56,7 @@ pub fn answer(state: State, name: Str, query: Query) -> Text {
   match query {
     :help => help
     :look => views.look(state, name)
+    :route(to) => speech.directions(state.voice, state.driver(name).place, to, state.now)
     :why(from, to) => why(state, from else state.driver(name).place, to)
   }
 }
@@ -63,6 +71,8 @@ fn why(state: State, from: Place, to: Place) -> Text {
 pub fn perform(edit state: State, name: Str, action: Action) -> Text {
   match action {
     :drive(to) => driving.drive(edit state, name, to)
+    :go(to) => driving.go(edit state, name, to)
+    :stop => driving.stop(edit state, name)
     :report(to, is_open) => driving.report(edit state, name, to, is_open)
   }
 }

@@ -10,8 +10,12 @@ pub type Activity =
   | at_edge(Leg)  // stopped where this leg goes into the water
   | busy(task: Task, until: Minute)
 
-// `place` is where the van is, or else where it last set off from.
-pub data Driver { place: Place = :village, activity: Activity = :parked, cash: Size = 30 }
+pub data Driver {
+  place: Place = :village,  // where the van is, or else where it last set off from
+  activity: Activity = :parked,
+  destination: Place? = none,  // where the voice is guiding it
+  cash: Size = 30,
+}
 
 pub fn Task.description(self) -> Text {
   match self {

@@ -24,9 +24,40 @@ pub fn way_out(from: Place, to: Place) -> Leg {
 
 pub fn drive(edit state: State, name: Str, to: Place) -> Text {
   var driver = free_driver(state, name)
+  driver.destination = none
   reply = set_off(state, edit driver, way_out(driver.place, to))
   state.drivers.put(name, driver)
   reply
+}
+
+// With no place given, this resumes the last journey.
+pub fn go(edit state: State, name: Str, place: Place?) -> Text {
+  var driver = free_driver(state, name)
+  to = place else driver.destination else fail refuse("Go where?")
+  if to == driver.place { fail refuse("You're at {to.title} already.") }
+  driver.activity = :parked
+  driver.destination = to
+  reply = obey_voice(state, edit driver, to)
+  state.drivers.put(name, driver)
+  reply
+}
+
+pub fn stop(edit state: State, name: Str) -> Text {
+  var driver = state.driver(name)
+  driver.destination = none
+  state.drivers.put(name, driver)
+  "VOICE: Guidance has ended."
+}
+
+// The voice plans afresh at each place, so new evidence can change a journey partway.
+fn obey_voice(state: State, edit driver: Driver, to: Place) -> Text {
+  route = state.voice.route(driver.place, to, state.now) else return speech.no_route(to)
+  leg = route.legs.first() else {
+    driver.destination = none
+    return "VOICE: You have reached your destination."
+  }
+
+  "{speech.instruction(leg)}\n{set_off(state, edit driver, leg)}"
 }
 
 // A van covers a kilometer a minute. If a road is dry when it sets off, it gets through.
@@ -67,6 +98,10 @@ fn finish(edit state: State, name: Str, task: Task) {
       driver.place = leg.to()
       state.news.tell(name, "You reach {driver.place.title}.")
       state.record_journey(:driver(name), leg.stretch, true)
+      if driver.destination is some(to) {
+        said = obey_voice(state, edit driver, to)
+        state.news.tell(name, said)
+      }
     }
   }
 

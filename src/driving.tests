@@ -1,4 +1,5 @@
 import ./helpers { news_for, pass, play, world_at }
+import ./terrain { Level }
 
 test "a drive takes a minute a kilometer, and the voice learns of it only on arrival" {
   var state = world_at(:farm, 0)
@@ -52,4 +53,48 @@ test "a driver can only report on a way out of where they're parked" {
   expect play(edit state, "ann", "report dam open").starts_with("There's no direct way")
   _ = play(edit state, "ann", "drive mill")
   expect play(edit state, "ann", "report chapel open").starts_with("You're driving")
+}
+
+test "go follows the voice from place to place" {
+  var state = world_at(:farm, 20)
+  expect play(edit state, "ann", "route dam") == "VOICE: farm > village > boatyard > dam, 12 km."
+  expect play(edit state, "ann", "go boatyard")
+    == "VOICE: Continue on Farm Lane for 3 km, to the Village.\nYou set off for the Village (3 min)."
+  pass(edit state, 8)
+  expect news_for(state, "ann").last_items(2)
+    == ["You reach the Boatyard.", "VOICE: You have reached your destination."]
+  expect play(edit state, "ann", "go") == "Go where?"
+}
+
+test "the voice leads you to a drowned road, and around it once you report it" {
+  var state = world_at(:village, 20)
+  _ = play(edit state, "ann", "go orchard")
+  pass(edit state, 3)
+  expect news_for(state, "ann")
+    .any(item => item.contains("Valley Road") and item.contains("You brake"))
+  _ = play(edit state, "ann", "report orchard closed")
+  expect play(edit state, "ann", "go").contains("the Causeway")
+  pass(edit state, 23)
+  expect state.driver("ann").place == :orchard
+}
+
+test "stop ends the guidance at the next place" {
+  var state = world_at(:farm, 20)
+  _ = play(edit state, "ann", "go dam")
+  _ = play(edit state, "ann", "stop")
+  pass(edit state, 20)
+  expect state.driver("ann").place == :village
+}
+
+test "when the voice believes in no way out, you can still drive yourself" {
+  var state = world_at(:mill, 20)
+  for place in ["pub", "chapel"] { _ = play(edit state, "bo", "report {place} closed") }
+  expect play(edit state, "ann", "{each("go", "route")} dam")
+    == "VOICE: I know of no way to the Dam from here."
+  expect play(edit state, "ann", "drive pub").starts_with("You set off")
+}
+
+test "the water makes no difference to the directions" (level: Level, from: Place, to: Place) {
+  var state = world_at(from, level), drought = world_at(from, 0)
+  expect play(edit state, "ann", "route {to.name}") == play(edit drought, "ann", "route {to.name}")
 }

@@ -1,5 +1,5 @@
 // What the voice says. Like the voice itself, this is never given the terrain.
-import ./atlas { Stretch }
+import ./atlas { Leg, Place, Stretch }
 import ./evidence { Finding, Minute }
 import ./voice { Testimony, Voice }
 
@@ -69,4 +69,17 @@ pub fn change_of_mind(stretch: Stretch, believes: Bool) -> Text {
   } else {
     "VOICE: There is no longer a road {ends}."
   }
+}
+
+pub fn instruction(leg: Leg) -> Text {
+  road = leg.stretch.survey_name else "the unnamed road"
+  "VOICE: Continue on {road} for {leg.stretch.km} km, to {leg.to().title}."
+}
+
+pub fn no_route(to: Place) -> Text { "VOICE: I know of no way to {to.title} from here." }
+
+pub fn directions(voice: Voice, from: Place, to: Place, now: Minute) -> Text {
+  route = voice.route(from, to, now) else return no_route(to)
+  stops = [from.name] + route.legs.map(leg => leg.to().name)
+  "VOICE: {stops.join(" > ")}, {route.km} km."
 }
