@@ -10,7 +10,13 @@ import ./views
 pub type Query = help | look | route(Place) | why(from: Place?, to: Place)
 
 // An action changes it.
-pub type Action = drive(Place) | go(Place?) | stop | report(to: Place, is_open: Bool)
+pub type Action =
+  | drive(Place)
+  | go(Place?)
+  | stop
+  | ford(Place?)
+  | continue_ahead
+  | report(to: Place, is_open: Bool)
 
 pub type Command = query(Query) | action(Action) | radio(is_on: Bool) | quit
 
@@ -20,6 +26,8 @@ const help = """
   go [PLACE]           drive wherever the voice says, until you arrive or meet water
   stop                 stop obeying it at the next place
   drive PLACE          drive to a neighboring place
+  ford [PLACE]         take the amphibious truck straight across the water (${driving.truck_hire})
+  continue             at the water's edge, do as you're told
   report PLACE closed  tell the voice that the way from here to there is closed
   report PLACE open    or that it's open (it has no way to look)
   why [PLACE] PLACE    ask why the voice does or doesn't believe in a road
@@ -35,6 +43,9 @@ pub fn parse(words: [Text]) -> Command {
     ["go"] => :action(:go(none))
     ["go", place] => :action(:go(parse_place(place)))
     ["stop"] => :action(:stop)
+    ["ford"] => :action(:ford(none))
+    ["ford", place] => :action(:ford(parse_place(place)))
+    ["continue"] | ["continue", "into", "the", "lake"] => :action(:continue_ahead)
     ["drive", place] => :action(:drive(parse_place(place)))
     ["report", place, "open"] => :action(:report(parse_place(place), true))
     ["report", place, "closed"] => :action(:report(parse_place(place), false))
@@ -73,6 +84,8 @@ pub fn perform(edit state: State, name: Str, action: Action) -> Text {
     :drive(to) => driving.drive(edit state, name, to)
     :go(to) => driving.go(edit state, name, to)
     :stop => driving.stop(edit state, name)
+    :ford(to) => driving.ford(edit state, name, to)
+    :continue_ahead => driving.continue_ahead(edit state, name)
     :report(to, is_open) => driving.report(edit state, name, to, is_open)
   }
 }

@@ -3,7 +3,7 @@ import ./atlas { Leg, Place }
 import ./evidence { Minute }
 
 // Something that takes time, during which the driver can't start anything else.
-pub type Task = driving(Leg)
+pub type Task = driving(Leg) | fording(Leg) | sinking(Leg)
 
 pub type Activity =
   | parked
@@ -20,5 +20,7 @@ pub data Driver {
 pub fn Task.description(self) -> Text {
   match self {
     :driving(leg) => "driving to {leg.to().title}"
+    :fording(leg) => "afloat, bound for {leg.to().title}"
+    :sinking(_) => "sitting on the roof of your van"
   }
 }

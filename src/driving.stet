@@ -6,6 +6,12 @@ import ./refusal { refuse }
 import ./speech
 import ./state { State }
 
+pub const truck_hire = 15
+
+const minutes_per_km_afloat = 2
+
+const minutes_sunk = 12
+
 // Returns a driver who is free to start something.
 pub fn free_driver(state: State, name: Str) -> Driver {
   driver = state.driver(name)
@@ -64,11 +70,52 @@ fn obey_voice(state: State, edit driver: Driver, to: Place) -> Text {
 fn set_off(state: State, edit driver: Driver, leg: Leg) -> Text {
   if not state.terrain.is_dry(leg.stretch) {
     driver.activity = :at_edge(leg)
-    return "You brake at the water's edge."
+    return "You brake at the water's edge. You could `report {leg.to().name} closed`, `ford` in the amphibious truck (${truck_hire}), or `continue` into the lake."
   }
 
   driver.activity = :busy(:driving(leg), state.now + leg.stretch.km)
   "You set off for {leg.to().title} ({leg.stretch.km} min)."
+}
+
+// With no place given, this crosses the water that the driver stopped at, and guidance carries on.
+pub fn ford(edit state: State, name: Str, place: Place?) -> Text {
+  var driver = free_driver(state, name)
+  leg = match (place, driver.activity) {
+    (some(to), _) => way_out(driver.place, to)
+    (none, :at_edge(ahead)) => ahead
+    else => fail refuse("Ford to where?")
+  }
+
+  if state.terrain.is_dry(leg.stretch) { fail refuse("That way is dry, so you can just drive it.") }
+
+  // Nobody is left marooned for want of money.
+  is_cut_off = not atlas.legs_from(driver.place).any(way => state.terrain.is_dry(way.stretch))
+  price = if is_cut_off { min(truck_hire, driver.cash) } else { truck_hire }
+  if driver.cash < price {
+    fail refuse("The truck costs ${price}, and you have ${driver.cash}.")
+  }
+
+  minutes = leg.stretch.km * minutes_per_km_afloat
+  if driver.activity != :at_edge(leg) { driver.destination = none }
+  driver.cash -= price
+  driver.activity = :busy(:fording(leg), state.now + minutes)
+  state.drivers.put(name, driver)
+  "You hire the amphibious truck for ${price}, and churn off toward {leg.to().title} ({minutes} min)."
+}
+
+// Sinking wastes time, but it's proof, and so it counts against whoever vouched for the road.
+pub fn continue_ahead(edit state: State, name: Str) -> Text {
+  var driver = free_driver(state, name)
+  :at_edge(leg) = driver.activity else fail refuse("You aren't at the water's edge.")
+  reply = if state.terrain.is_dry(leg.stretch) {
+    "The water has gone down. {set_off(state, edit driver, leg)}"
+  } else {
+    driver.activity = :busy(:sinking(leg), state.now + minutes_sunk)
+    "You continue into the lake. The van floats for a surprisingly long moment ({minutes_sunk} min)."
+  }
+
+  state.drivers.put(name, driver)
+  reply
 }
 
 // A driver has to be at one end of the stretch, but needn't tell the truth.
@@ -94,7 +141,8 @@ fn finish(edit state: State, name: Str, task: Task) {
   var driver = state.driver(name)
   driver.activity = :parked
   match task {
-    :driving(leg) => {
+    // The voice can't tell a crossing from a drive.
+    :driving(leg) | :fording(leg) => {
       driver.place = leg.to()
       state.news.tell(name, "You reach {driver.place.title}.")
       state.record_journey(:driver(name), leg.stretch, true)
@@ -102,6 +150,10 @@ fn finish(edit state: State, name: Str, task: Task) {
         said = obey_voice(state, edit driver, to)
         state.news.tell(name, said)
       }
+    }
+    :sinking(leg) => {
+      state.news.tell(name, "The county wrecker winches you back to {driver.place.title}.")
+      state.record_journey(:driver(name), leg.stretch, false)
     }
   }
 

@@ -1,5 +1,5 @@
 import ./helpers { news_for, pass, play, world_at }
-import ./terrain { Level }
+import ./terrain { Level, Terrain }
 
 test "a drive takes a minute a kilometer, and the voice learns of it only on arrival" {
   var state = world_at(:farm, 0)
@@ -97,4 +97,60 @@ test "when the voice believes in no way out, you can still drive yourself" {
 test "the water makes no difference to the directions" (level: Level, from: Place, to: Place) {
   var state = world_at(from, level), drought = world_at(from, 0)
   expect play(edit state, "ann", "route {to.name}") == play(edit drought, "ann", "route {to.name}")
+}
+
+test "a crossing convinces the voice of a road, and sinking on it shows the witness up" {
+  var state = world_at(:pub, 20)
+  expect play(edit state, "ann", "ford chapel")
+    == "You hire the amphibious truck for $15, and churn off toward the Chapel (10 min)."
+  pass(edit state, 10)
+  expect state.driver("ann").place == :chapel and state.driver("ann").cash == 15
+  expect play(edit state, "bo", "go chapel")
+    .starts_with("VOICE: Continue on the unnamed road for 5 km")
+
+  expect play(edit state, "bo", "continue").starts_with("You continue into the lake.")
+  pass(edit state, 12)
+  expect state.driver("bo").place == :pub and state.voice.record("ann").trust() == 35
+  expect play(edit state, "bo", "route chapel") == "VOICE: pub > mill > chapel, 8 km."
+}
+
+test "to the voice, fording a flooded road looks just like driving a dry one" {
+  var wet = world_at(:village, 45), dry = world_at(:village, 20)
+  _ = play(edit wet, "ann", "ford pub")
+  pass(edit wet, 12)
+  pass(edit dry, 6)
+  _ = play(edit dry, "ann", "drive pub")
+  pass(edit dry, 6)
+  expect wet.voice.case_for(:village_pub, 12) == dry.voice.case_for(:village_pub, 12)
+  expect wet.voice.case_for(:village_pub, 12).testimony.size == 1
+}
+
+test "guidance carries on after fording the water that it led to" {
+  var state = world_at(:village, 45)
+  _ = play(edit state, "ann", "go mill")
+  _ = play(edit state, "ann", "ford")
+  pass(edit state, 16)
+  expect state.driver("ann").place == :mill
+}
+
+test "the truck has to be paid for, unless there's no dry way out" {
+  var shore = world_at(:village, 75), island = world_at(:island, 75)
+  _ = shore.drivers.update("ann", driver => { driver.cash = 14 })
+  _ = island.drivers.update("ann", driver => { driver.cash = 14 })
+  expect play(edit shore, "ann", "ford island") == "The truck costs $15, and you have $14."
+  expect play(edit island, "ann", "ford village")
+    .starts_with("You hire the amphibious truck for $14,")
+  expect island.driver("ann").cash == 0
+}
+
+test "fording and continuing need water" {
+  var state = world_at(:village, 45)
+  expect play(edit state, "ann", "ford farm") == "That way is dry, so you can just drive it."
+  expect play(edit state, "ann", "ford") == "Ford to where?"
+  expect play(edit state, "ann", "continue") == "You aren't at the water's edge."
+
+  _ = play(edit state, "ann", "drive pub")
+  state.terrain = Terrain.new(39, 0)
+  expect play(edit state, "ann", "continue")
+    == "The water has gone down. You set off for the Pub (6 min)."
 }
