@@ -7,4 +7,4 @@ limits src/main.stet
   may edit $--data, data
 
   // The voice, its evidence and its planner can't call on the real terrain.
-  only src/state, src/clock, src/driving, src/views may use src/terrain.stet
+  only src/state, src/clock, src/driving, src/traffic, src/views may use src/terrain.stet

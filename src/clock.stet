@@ -6,11 +6,13 @@ import ./atlas { Stretch }
 import ./driving
 import ./speech
 import ./state { database, State }
+import ./traffic
 
 pub fn tick(edit state: State, edit rng: Rng) {
   state.now += 1
   state.terrain.advance(state.now, edit rng)
   driving.advance(edit state)
+  traffic.advance(edit state, edit rng)
   announce_changes_of_mind(edit state)
   if state.now % 60 == 0 { state.voice.forget_faded(state.now) }
 }

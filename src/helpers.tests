@@ -1,21 +1,33 @@
 // Lets a test play in a world of its own, with no server.
 import random
 import ./accounts { Name }
-import ./atlas { Place }
+import ./atlas { Leg, Place, Stretch }
 import ./clock
 import ./commands
+import ./motorists { Motorist }
 import ./state { State }
 import ./terrain { Level, Terrain }
 
-// Returns a world in which ann and bo are at the same place.
+// Returns a world in which ann and bo are at the same place, and there are no motorists.
 pub fn world_at(place: Place, level: Level) -> State {
-  var state = State { terrain: Terrain.new(level, level) }
+  var state = State { terrain: Terrain.new(level, level), motorists: [] }
   for name in ["ann", "bo"] {
     state.sign_up(Name.of(name) else panic("a bad name"), "key")
     _ = state.drivers.update(name, driver => { driver.place = place })
   }
 
   state
+}
+
+// Adds a motorist who reaches the first end of a stretch in a minute, and asks the voice the way.
+pub fn add_motorist(edit state: State, arriving_by: Stretch, destination: Place) {
+  leg = Leg { stretch: arriving_by, is_reversed: true }
+  state.motorists.push(Motorist {
+    name: "Mr Test",
+    place: leg.from(),
+    destination,
+    progress: :driving(leg, state.now + 1),
+  })
 }
 
 // Lets time pass, while the water stays where it is.

@@ -5,6 +5,7 @@ import ./accounts { Accounts, Name }
 import ./atlas { Stretch }
 import ./drivers { Driver }
 import ./evidence { Minute, Witness }
+import ./motorists { Motorist }
 import ./news { News }
 import ./terrain { Terrain }
 import ./voice { Voice }
@@ -15,6 +16,7 @@ pub data State {
   voice: Voice = Voice.new(),
   accounts: Accounts = Accounts.new(),
   drivers: store.Table<Text, Driver> = store.Table(),
+  motorists: List<Motorist> = motorists.crowd(),
   news: News = News.new(),
 
   // The roads that the radio last said the voice believes in.

@@ -1,0 +1,73 @@
+// Moves the motorists. They follow the voice without looking, so they meet the real terrain the
+// hard way.
+import random { Rng }
+import ./atlas { Leg, Place }
+import ./motorists { Motorist }
+import ./state { State }
+
+// A stranded motorist waits this long for further instructions, and only then tells the voice.
+const minutes_to_complain = 30
+
+const minutes_to_wrecker = 120
+
+const minutes_to_dry_out = 30
+
+pub fn advance(edit state: State, edit rng: Rng) {
+  for i in 0..state.motorists.size {
+    var motorist = copy state.motorists[i]
+    move(edit state, edit motorist, edit rng)
+    state.motorists[i] = motorist
+  }
+}
+
+fn move(edit state: State, edit motorist: Motorist, edit rng: Rng) {
+  match motorist.progress {
+    :resting(until) => if until <= state.now {
+      elsewhere = Place.all.filter(place => place != motorist.place)
+      motorist.destination = elsewhere[rng.below(elsewhere.size)]
+      obey_voice(edit state, edit motorist, edit rng)
+    }
+    :driving(leg, until) => if until <= state.now {
+      motorist.place = leg.to()
+      state.record_journey(:motorists, leg.stretch, true)
+      obey_voice(edit state, edit motorist, edit rng)
+    }
+    :stranded(leg, since) => if state.now - since == minutes_to_complain {
+      state.record_journey(:motorists, leg.stretch, false)
+    } else if state.now - since >= minutes_to_wrecker {
+      motorist.progress = :resting(state.now + minutes_to_dry_out)
+    }
+  }
+}
+
+fn obey_voice(edit state: State, edit motorist: Motorist, edit rng: Rng) {
+  route = state.voice.route(motorist.place, motorist.destination, state.now)
+
+  // A motorist who has arrived rests, and so does one for whom the voice has no route.
+  leg = route?.legs.first() else {
+    motorist.progress = :resting(state.now + 5 + rng.below(30))
+    return
+  }
+
+  if state.terrain.is_dry(leg.stretch) {
+    motorist.progress = :driving(leg, state.now + leg.stretch.km)
+  } else {
+    motorist.progress = :stranded(leg, state.now)
+    state.news.broadcast(splash(motorist.name, leg, edit rng))
+  }
+}
+
+const remarks: List<Text> = [
+  "with the indicator on",
+  "at exactly the speed limit",
+  "past three warning signs",
+  "and has switched on the wipers",
+  "and is awaiting further instructions",
+  "to the alarm of some ducks",
+  "saying that it must be a shortcut",
+  "with a caravan in tow",
+]
+
+fn splash(name: Str, leg: Leg, edit rng: Rng) -> Text {
+  "{name} has continued into the lake on {leg.stretch.label()}, {remarks[rng.below(remarks.size)]}."
+}
