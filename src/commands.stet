@@ -4,10 +4,11 @@ import ./driving
 import ./refusal { refuse }
 import ./speech
 import ./state { State }
+import ./towing
 import ./views
 
 // A query only reads the world.
-pub type Query = help | look | route(Place) | why(from: Place?, to: Place)
+pub type Query = help | look | stranded | route(Place) | why(from: Place?, to: Place)
 
 // An action changes it.
 pub type Action =
@@ -16,6 +17,7 @@ pub type Action =
   | stop
   | ford(Place?)
   | continue_ahead
+  | tow
   | report(to: Place, is_open: Bool)
 
 pub type Command = query(Query) | action(Action) | radio(is_on: Bool) | quit
@@ -31,6 +33,8 @@ const help = """
   report PLACE closed  tell the voice that the way from here to there is closed
   report PLACE open    or that it's open (it has no way to look)
   why [PLACE] PLACE    ask why the voice does or doesn't believe in a road
+  stranded             list the motorists who are in the lake
+  tow                  pull out one who's near you (pays ${towing.fee})
   radio on|off         hear the valley's news, or not
   quit                 leave (your van stays where it is)
   """
@@ -51,6 +55,8 @@ pub fn parse(words: [Text]) -> Command {
     ["report", place, "closed"] => :action(:report(parse_place(place), false))
     ["why", to] => :query(:why(none, parse_place(to)))
     ["why", from, to] => :query(:why(parse_place(from), parse_place(to)))
+    ["stranded"] => :query(:stranded)
+    ["tow"] => :action(:tow)
     ["radio", "on"] => :radio(true)
     ["radio", "off"] => :radio(false)
     ["quit"] => :quit
@@ -67,6 +73,7 @@ pub fn answer(state: State, name: Str, query: Query) -> Text {
   match query {
     :help => help
     :look => views.look(state, name)
+    :stranded => towing.list_stranded(state)
     :route(to) => speech.directions(state.voice, state.driver(name).place, to, state.now)
     :why(from, to) => why(state, from else state.driver(name).place, to)
   }
@@ -86,6 +93,7 @@ pub fn perform(edit state: State, name: Str, action: Action) -> Text {
     :stop => driving.stop(edit state, name)
     :ford(to) => driving.ford(edit state, name, to)
     :continue_ahead => driving.continue_ahead(edit state, name)
+    :tow => towing.tow(edit state, name)
     :report(to, is_open) => driving.report(edit state, name, to, is_open)
   }
 }

@@ -3,7 +3,7 @@ import ./atlas { Leg, Place }
 import ./evidence { Minute }
 
 // Something that takes time, during which the driver can't start anything else.
-pub type Task = driving(Leg) | fording(Leg) | sinking(Leg)
+pub type Task = driving(Leg) | fording(Leg) | sinking(Leg) | towing
 
 pub type Activity =
   | parked
@@ -22,5 +22,6 @@ pub fn Task.description(self) -> Text {
     :driving(leg) => "driving to {leg.to().title}"
     :fording(leg) => "afloat, bound for {leg.to().title}"
     :sinking(_) => "sitting on the roof of your van"
+    :towing => "working the winch"
   }
 }

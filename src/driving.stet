@@ -155,6 +155,7 @@ fn finish(edit state: State, name: Str, task: Task) {
       state.news.tell(name, "The county wrecker winches you back to {driver.place.title}.")
       state.record_journey(:driver(name), leg.stretch, false)
     }
+    :towing => state.news.tell(name, "The winch is free again.")
   }
 
   state.drivers.put(name, driver)

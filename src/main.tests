@@ -1,6 +1,6 @@
 // These tests run the real main on a simulated network, disk and clock.
 import tasks
-import server/scenarios { power_loss, set_disk_fault, start, wait, write_bytes }
+import server/scenarios { becomes_true, power_loss, set_disk_fault, start, wait, write_bytes }
 
 with scenarios
 
@@ -157,5 +157,24 @@ test "whatever fails, a report that the voice thanked you for is kept" {
     is_kept = send("again", "why farm").contains("ann reported it closed")
     expect if reply.contains("Thank you") { is_kept } else { true }
     expect if reply.contains("nothing happened") { not is_kept } else { true }
+  })
+}
+
+test "when more drivers than motorists tow at once, each motorist pays once" {
+  with_server(() => {
+    names = List.filled_by(12, i => "truck{i}")
+    for name in names { _ = sign_up(name) }
+
+    // Two of them vouch for Low Street, which soon floods, until someone is in the water.
+    expect becomes_true(5m, () => {
+      for name in names[..2] { _ = send(name, "report pub open") }
+      send("truck0", "look").contains("In the water nearby")
+    })
+
+    replies = simulate(only: [], () => tasks.map(names, name => send(name, "tow")))
+    towed =
+      replies.filter_map(reply => some(copy (try reply.cut_text("You hook up ").1).cut(',').0))
+    expect 0 < towed.size < names.size and Set.of(towed).size == towed.size
+    expect replies.count(reply => reply.contains("Nobody needs a tow")) == names.size - towed.size
   })
 }

@@ -57,6 +57,17 @@ fn obey_voice(edit state: State, edit motorist: Motorist, edit rng: Rng) {
   }
 }
 
+// Puts a stranded motorist ashore. One who hasn't yet complained to the voice does so now.
+pub fn rescue(edit state: State, at: Size, shore: Place) {
+  :stranded(leg, since) = state.motorists[at].progress else panic("only the stranded are rescued")
+  if state.now - since < minutes_to_complain {
+    state.record_journey(:motorists, leg.stretch, false)
+  }
+
+  state.motorists[at].place = shore
+  state.motorists[at].progress = :resting(state.now + minutes_to_dry_out)
+}
+
 const remarks: List<Text> = [
   "with the indicator on",
   "at exactly the speed limit",

@@ -3,6 +3,7 @@ import ./atlas
 import ./evidence { Minute }
 import ./speech
 import ./state { State }
+import ./towing
 
 // The world begins at eight in the morning.
 pub fn time_of_day(minute: Minute) -> Text {
@@ -46,6 +47,11 @@ pub fn look(state: State, name: Str) -> Text {
     lines.push(
       "  {leg.to().name.pad_end(9)} {leg.stretch.km} km  {seen.pad_end(13)} {opinion}".trim_end()
     )
+  }
+
+  nearby = state.motorists.filter(motorist => towing.is_within_reach(motorist, driver.place))
+  if not nearby.is_empty() {
+    lines.push("In the water nearby: {nearby.map(one => copy one.name).join(", ")}. Try `tow`.")
   }
 
   lines.push("You have ${driver.cash}. Your record is {speech.record_of(state.voice, name)}.")
