@@ -1,4 +1,5 @@
 // The commands of a player who has signed in.
+import random
 import ./atlas { Place }
 import ./driving
 import ./refusal { refuse }
@@ -8,7 +9,7 @@ import ./towing
 import ./views
 
 // A query only reads the world.
-pub type Query = help | look | stranded | route(Place) | why(from: Place?, to: Place)
+pub type Query = help | look | scores | stranded | route(Place) | why(from: Place?, to: Place)
 
 // An action changes it.
 pub type Action =
@@ -18,12 +19,14 @@ pub type Action =
   | ford(Place?)
   | continue_ahead
   | tow
+  | job
   | report(to: Place, is_open: Bool)
 
 pub type Command = query(Query) | action(Action) | radio(is_on: Bool) | quit
 
 const help = """
   look                 where you are, and what the ways out are really like
+  job                  load a parcel, which pays when you reach its address
   route PLACE          ask the voice for the way
   go [PLACE]           drive wherever the voice says, until you arrive or meet water
   stop                 stop obeying it at the next place
@@ -35,6 +38,7 @@ const help = """
   why [PLACE] PLACE    ask why the voice does or doesn't believe in a road
   stranded             list the motorists who are in the lake
   tow                  pull out one who's near you (pays ${towing.fee})
+  scores               list the richest drivers
   radio on|off         hear the valley's news, or not
   quit                 leave (your van stays where it is)
   """
@@ -57,6 +61,8 @@ pub fn parse(words: [Text]) -> Command {
     ["why", from, to] => :query(:why(parse_place(from), parse_place(to)))
     ["stranded"] => :query(:stranded)
     ["tow"] => :action(:tow)
+    ["job"] => :action(:job)
+    ["scores"] => :query(:scores)
     ["radio", "on"] => :radio(true)
     ["radio", "off"] => :radio(false)
     ["quit"] => :quit
@@ -74,6 +80,7 @@ pub fn answer(state: State, name: Str, query: Query) -> Text {
     :help => help
     :look => views.look(state, name)
     :stranded => towing.list_stranded(state)
+    :scores => views.scores(state)
     :route(to) => speech.directions(state.voice, state.driver(name).place, to, state.now)
     :why(from, to) => why(state, from else state.driver(name).place, to)
   }
@@ -86,13 +93,15 @@ fn why(state: State, from: Place, to: Place) -> Text {
   speech.why(state.voice, leg.stretch, state.now)
 }
 
-pub fn perform(edit state: State, name: Str, action: Action) -> Text {
+pub fn perform(edit state: State, name: Str, action: Action, seed: Int) -> Text {
+  var rng = random.new(seed)
   match action {
     :drive(to) => driving.drive(edit state, name, to)
     :go(to) => driving.go(edit state, name, to)
     :stop => driving.stop(edit state, name)
     :ford(to) => driving.ford(edit state, name, to)
     :continue_ahead => driving.continue_ahead(edit state, name)
+    :job => driving.take_job(edit state, name, edit rng)
     :tow => towing.tow(edit state, name)
     :report(to, is_open) => driving.report(edit state, name, to, is_open)
   }

@@ -1,7 +1,9 @@
 // Players' journeys. Each one is settled against the real terrain, and the voice is only told how
 // it ended.
+import random { Rng }
 import ./atlas { Leg, Place }
 import ./drivers { Driver, Task }
+import ./parcels
 import ./refusal { refuse }
 import ./speech
 import ./state { State }
@@ -36,10 +38,23 @@ pub fn drive(edit state: State, name: Str, to: Place) -> Text {
   reply
 }
 
-// With no place given, this resumes the last journey.
+pub fn take_job(edit state: State, name: Str, edit rng: Rng) -> Text {
+  var driver = free_driver(state, name)
+  if driver.parcel is some(parcel) {
+    fail refuse("You already have {parcel.description(state.now)}.")
+  }
+
+  parcel = parcels.offer(driver.place, state.now, edit rng)
+  driver.parcel = parcel
+  driver.destination = none
+  state.drivers.put(name, driver)
+  "You load {parcel.description(state.now)}. Type `go` to let the voice take you."
+}
+
+// With no place given, this resumes the last journey, or else heads for the parcel's address.
 pub fn go(edit state: State, name: Str, place: Place?) -> Text {
   var driver = free_driver(state, name)
-  to = place else driver.destination else fail refuse("Go where?")
+  to = place else driver.destination else driver.parcel?.to else fail refuse("Go where?")
   if to == driver.place { fail refuse("You're at {to.title} already.") }
   driver.activity = :parked
   driver.destination = to
@@ -145,6 +160,10 @@ fn finish(edit state: State, name: Str, task: Task) {
     :driving(leg) | :fording(leg) => {
       driver.place = leg.to()
       state.news.tell(name, "You reach {driver.place.title}.")
+      if driver.deliver(state.now) is some(paid) {
+        state.news.tell(name, "Delivered! You're paid ${paid}, and have ${driver.cash}.")
+      }
+
       state.record_journey(:driver(name), leg.stretch, true)
       if driver.destination is some(to) {
         said = obey_voice(state, edit driver, to)

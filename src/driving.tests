@@ -154,3 +154,24 @@ test "fording and continuing need water" {
   expect play(edit state, "ann", "continue")
     == "The water has gone down. You set off for the Pub (6 min)."
 }
+
+test "a parcel pays once at its address, with a tip if it's prompt" {
+  (delay, tip) = each((0, 20), (60, 0))
+  var state = world_at(:farm, 0)
+  expect play(edit state, "ann", "job").starts_with("You load ")
+  expect play(edit state, "ann", "job").starts_with("You already have ")
+  parcel = state.driver("ann").parcel else panic("no parcel")
+
+  pass(edit state, delay)
+  _ = play(edit state, "ann", "go")
+  pass(edit state, 40)
+  expect state.driver("ann").place == parcel.to and state.driver("ann").parcel is none
+
+  for place in [Place.farm, parcel.to] {
+    _ = play(edit state, "ann", "go {place.name}")
+    pass(edit state, 40)
+  }
+
+  expect state.driver("ann").cash == 30 + parcel.pay + tip
+  expect news_for(state, "ann").count(item => item.starts_with("Delivered!")) == 1
+}

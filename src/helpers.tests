@@ -51,7 +51,7 @@ pub fn play(edit state: State, name: Str, line: Str) -> Text {
 fn run(edit state: State, name: Str, line: Str) -> Text {
   match commands.parse(line.words().map(word => copy word)) {
     :query(query) => commands.answer(state, name, query)
-    :action(action) => commands.perform(edit state, name, action)
+    :action(action) => commands.perform(edit state, name, action, state.now)
     :radio(_) | :quit => ""
   }
 }

@@ -52,7 +52,10 @@ fn play(edit connection: listener.Connection, name: Str, first_seen: Int) {
     reply = {
       match commands.parse(words) {
         :query(query) => commands.answer(database.state(), name, query)
-        :action(action) => change(state => commands.perform(edit state, name, action))
+        :action(action) => {
+          seed = Random.below(1 << 53)
+          change(state => commands.perform(edit state, name, action, seed))
+        }
         :radio(is_on) => {
           has_radio = is_on
           if is_on { "The radio is on." } else { "The radio is off." }

@@ -54,6 +54,23 @@ pub fn look(state: State, name: Str) -> Text {
     lines.push("In the water nearby: {nearby.map(one => copy one.name).join(", ")}. Try `tow`.")
   }
 
+  if driver.parcel is some(parcel) {
+    lines.push("You're carrying {parcel.description(state.now)}.")
+  }
+
   lines.push("You have ${driver.cash}. Your record is {speech.record_of(state.voice, name)}.")
+  lines.join("\n")
+}
+
+pub fn scores(state: State) -> Text {
+  ranking = state.drivers.all().to_list().sorted_by(((_, driver)) => -driver.cash)
+  var lines = List<Text>()
+  for i, (name, driver) in ranking.first_items(10) {
+    cash = "${driver.cash}".pad_start(7)
+    lines.push(
+      "{"{i + 1}".pad_start(3)}. {name.pad_end(16)} {cash}  {speech.record_of(state.voice, name)}"
+    )
+  }
+
   lines.join("\n")
 }

@@ -14,3 +14,12 @@ test "a driver sees the truth, and where the voice is wrong about it" {
     You have $30. Your record is trust 50: 0 borne out, 0 contradicted.
     """
 }
+
+test "the richest driver comes first" {
+  var state = world_at(:pub, 20)
+  _ = play(edit state, "ann", "ford chapel")
+  expect play(edit state, "ann", "scores").lines() == [
+    "  1. bo                   $30  trust 50: 0 borne out, 0 contradicted",
+    "  2. ann                  $15  trust 50: 0 borne out, 0 contradicted",
+  ]
+}
