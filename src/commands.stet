@@ -9,7 +9,7 @@ import ./towing
 import ./views
 
 // A query only reads the world.
-pub type Query = help | look | scores | stranded | route(Place) | why(from: Place?, to: Place)
+pub type Query = help | look | map | scores | stranded | route(Place) | why(from: Place?, to: Place)
 
 // An action changes it.
 pub type Action =
@@ -26,6 +26,7 @@ pub type Command = query(Query) | action(Action) | radio(is_on: Bool) | quit
 
 const help = """
   look                 where you are, and what the ways out are really like
+  map                  the roads that the voice believes in
   job                  load a parcel, which pays when you reach its address
   route PLACE          ask the voice for the way
   go [PLACE]           drive wherever the voice says, until you arrive or meet water
@@ -61,6 +62,7 @@ pub fn parse(words: [Text]) -> Command {
     ["why", from, to] => :query(:why(parse_place(from), parse_place(to)))
     ["stranded"] => :query(:stranded)
     ["tow"] => :action(:tow)
+    ["map" | "m"] => :query(:map)
     ["job"] => :action(:job)
     ["scores"] => :query(:scores)
     ["radio", "on"] => :radio(true)
@@ -80,6 +82,7 @@ pub fn answer(state: State, name: Str, query: Query) -> Text {
     :help => help
     :look => views.look(state, name)
     :stranded => towing.list_stranded(state)
+    :map => views.map(state, name)
     :scores => views.scores(state)
     :route(to) => speech.directions(state.voice, state.driver(name).place, to, state.now)
     :why(from, to) => why(state, from else state.driver(name).place, to)

@@ -1,5 +1,6 @@
 // What a player is shown.
 import ./atlas
+import ./chart
 import ./evidence { Minute }
 import ./speech
 import ./state { State }
@@ -60,6 +61,15 @@ pub fn look(state: State, name: Str) -> Text {
 
   lines.push("You have ${driver.cash}. Your record is {speech.record_of(state.voice, name)}.")
   lines.join("\n")
+}
+
+pub fn map(state: State, name: Str) -> Text {
+  splashes = state.motorists.filter_map(motorist => {
+    :stranded(leg, _) = motorist.progress else return none
+    some(leg.stretch)
+  })
+
+  chart.draw(state.voice.believed_roads(state.now), splashes, state.driver(name).place)
 }
 
 pub fn scores(state: State) -> Text {
