@@ -42,6 +42,7 @@ const help = """
   scores               list the richest drivers
   radio on|off         hear the valley's news, or not
   quit                 leave (your van stays where it is)
+  A place's first letter is enough, as in `why c p`.
   """
 
 pub fn parse(words: [Text]) -> Command {
@@ -68,8 +69,17 @@ pub fn parse(words: [Text]) -> Command {
     ["radio", "on"] => :radio(true)
     ["radio", "off"] => :radio(false)
     ["quit"] => :quit
-    else => fail refuse("I don't understand that. Type `help` for the commands.")
+    else => fail refuse(usage(words.first() else ""))
   }
+}
+
+fn usage(verb: Str) -> Text {
+  lines = help.lines().filter(line => line.starts_with("{verb} "))
+  if lines.is_empty() {
+    return "I don't understand that. Type `help` for the commands."
+  }
+
+  lines.join("\n")
 }
 
 fn parse_place(word: Str) -> Place {

@@ -32,7 +32,9 @@ pub fn handle_connection(edit connection: listener.Connection) {
   name = sign_in(edit connection) else return
   connection.idle_timeout = 1h  // A player may just be watching.
   seen = database.state().news.latest
-  connection.send("{views.look(database.state(), name)}\nType `help` for the commands.\n")
+  connection.send(
+    "{views.look(database.state(), name)}\nTry `job` and then `go`. Type `help` for the other commands.\n"
+  )
   play(edit connection, name, seen)
 }
 

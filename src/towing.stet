@@ -8,7 +8,7 @@ import ./traffic
 
 pub const fee = 25
 
-const minutes_towing = 4
+const minutes_towing = 8
 
 // A winch reaches from either end of the stretch.
 pub fn is_within_reach(motorist: Motorist, place: Place) -> Bool {

@@ -13,7 +13,7 @@ test "a motorist is towed from either end, and pays once" {
   var state = after_a_splash(place)
   expect play(edit state, "bo", "stranded").ends_with("village-pub       Mr Test, for 0 min")
   expect play(edit state, "bo", "look").contains("In the water nearby: Mr Test.")
-  expect play(edit state, "ann", "tow") == "You hook up Mr Test, who hands you a damp $25 (4 min)."
+  expect play(edit state, "ann", "tow") == "You hook up Mr Test, who hands you a damp $25 (8 min)."
   expect play(edit state, "bo", "tow").starts_with("Nobody needs a tow")
   expect state.driver("ann").cash == 55 and state.driver("bo").cash == 30
   expect state.motorists[0].place == place
@@ -27,17 +27,17 @@ test "a tow has to be nearby, and takes time" {
   add_motorist(edit near, :village_island, :pub)
   pass(edit near, 1)
   _ = play(edit near, "ann", "tow")
-  expect play(edit near, "ann", "tow") == "You're working the winch, with 4 min to go."
-  pass(edit near, 4)
+  expect play(edit near, "ann", "tow") == "You're working the winch, with 8 min to go."
+  pass(edit near, 8)
   expect news_for(near, "ann") == ["The winch is free again."]
   expect play(edit near, "ann", "tow").starts_with("You hook up")
 }
 
 test "a motorist complains once, however soon or late the tow comes" {
-  minutes = each(0, 29, 30, 31, 100)
+  minutes = each(0, 19, 20, 21, 59)
   var state = after_a_splash(:village)
   pass(edit state, minutes)
   _ = play(edit state, "ann", "tow")
   report = state.voice.dossier(:village_pub).reports[:motorists]
-  expect report.finding == :sank and report.at == 1 + min(minutes, 30)
+  expect report.finding == :sank and report.at == 1 + min(minutes, 20)
 }

@@ -6,11 +6,11 @@ import ./motorists { Motorist }
 import ./state { State }
 
 // A stranded motorist waits this long for further instructions, and only then tells the voice.
-const minutes_to_complain = 30
+const minutes_to_complain = 20
 
-const minutes_to_wrecker = 120
+const minutes_to_wrecker = 60
 
-const minutes_to_dry_out = 30
+const minutes_to_dry_out = 10
 
 pub fn advance(edit state: State, edit rng: Rng) {
   for i in 0..state.motorists.size {
@@ -45,7 +45,7 @@ fn obey_voice(edit state: State, edit motorist: Motorist, edit rng: Rng) {
 
   // A motorist who has arrived rests, and so does one for whom the voice has no route.
   leg = route?.legs.first() else {
-    motorist.progress = :resting(state.now + 5 + rng.below(30))
+    motorist.progress = :resting(state.now + 5 + rng.below(15))
     return
   }
 

@@ -1,7 +1,7 @@
 import ./clock
 import ./helpers { add_motorist, news_for, pass, play, world_at }
 
-test "a motorist follows the voice onto a flooded road, and complains half an hour later" {
+test "a motorist follows the voice onto a flooded road, and complains 20 minutes later" {
   var state = world_at(:village, 45)
   add_motorist(edit state, :village_island, :pub)
   pass(edit state, 1)
@@ -9,12 +9,12 @@ test "a motorist follows the voice onto a flooded road, and complains half an ho
   expect state.news.since(0, "ann", true)
     .any(item => item.starts_with("[radio] Mr Test has continued into the lake on village-pub"))
 
-  pass(edit state, 29)
+  pass(edit state, 19)
   expect state.voice.believes(:village_pub, state.now)
   pass(edit state, 1)
   expect not state.voice.believes(:village_pub, state.now)
 
-  pass(edit state, 89)
+  pass(edit state, 39)
   expect state.motorists[0].progress is :stranded(_, _)
   pass(edit state, 1)
   expect state.motorists[0].progress is :resting(_) and state.motorists[0].place == :village
@@ -48,6 +48,6 @@ test "left alone for days, the crowd keeps moving, keeps sinking, and is one wit
   }
 
   // On average there's always someone to tow, but most of the crowd is on land.
-  expect 1 <= stranded / 3000 <= 10 and moving / 3000 >= 4
+  expect 1 <= stranded / 3000 <= 6 and moving / 3000 >= 6
   expect atlas.Stretch.all.all(stretch => state.voice.dossier(stretch).reports.size <= 1)
 }

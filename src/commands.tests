@@ -1,0 +1,69 @@
+import ./clock
+import ./helpers { play, world_at }
+import ./motorists
+import ./terrain { Level }
+
+test "a command with the wrong words gets its own lines of the help" {
+  var state = world_at(:pub, 0)
+  expect play(edit state, "ann", "drive") == "drive PLACE          drive to a neighboring place"
+  expect play(edit state, "ann", "report mill flooded").lines().size == 2
+  expect play(edit state, "ann", "driv").starts_with("I don't understand that.")
+}
+
+type Minutes = Int where 0 <= it <= 15
+type Step = act(is_ann: Bool, action: Action) | ask(Query) | wait(Minutes)
+
+// Returns the change in the actor's cash, or 0 if the action was refused.
+fn act(edit state: State, name: Str, action: Action) -> Int {
+  var draft = copy state
+  _ = perform(edit draft, name, action, state.now) catch _ { return 0 }
+  change = draft.driver(name).cash - state.driver(name).cash
+  state = draft
+  change
+}
+
+// Runs a minute, and checks that only deliveries pay, and that no motorist drives on water.
+fn run_a_minute(edit state: State, edit rng: random.Rng) {
+  before = copy state
+  clock.tick(edit state, edit rng)
+  for name in ["ann", "bo"] {
+    (earlier, later) = (before.driver(name), state.driver(name))
+    if earlier.parcel is some(parcel) and later.parcel is none {
+      expect later.place == parcel.to and later.cash == earlier.cash + parcel.payment(state.now)
+    } else {
+      expect later.cash == earlier.cash
+    }
+  }
+
+  for i, motorist in state.motorists {
+    if motorist.progress is :driving(leg, _) and motorist.progress != before.motorists[i].progress {
+      expect state.terrain.is_dry(leg.stretch) and leg.from() == motorist.place
+    }
+  }
+}
+
+test "in any game, money only moves for a tow, a truck or a parcel" (
+  start: Place,
+  level: Level,
+  steps: List<Step>,
+) {
+  var state = world_at(start, level), rng = random.new(level)
+  state.motorists = motorists.crowd()
+  for step in steps {
+    match step {
+      :act(is_ann, action) => {
+        (actor, bystander) = if is_ann { ("ann", "bo") } else { ("bo", "ann") }
+        before = state.driver(bystander)
+        change = act(edit state, actor, action)
+        expect state.driver(bystander) == before
+        expect match action {
+          :tow => change == 0 or change == 25
+          :ford(_) => -15 <= change <= 0
+          else => change == 0
+        }
+      }
+      :ask(query) => expect (answer(state, "ann", query) catch refusal { refusal.reason }) != ""
+      :wait(minutes) => for _ in 0..minutes { run_a_minute(edit state, edit rng) }
+    }
+  }
+}
