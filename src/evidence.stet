@@ -80,6 +80,11 @@ pub Dossier is store.Row
 
 pub fn Dossier.new() -> Dossier { Dossier {} }
 
+pub spec fn Dossier.story_of(self, witness: Witness) -> (Finding, Minute)? {
+  report = try @reports.get(witness)
+  (report.finding, report.at)
+}
+
 pub fn Dossier.file(edit self, witness: Witness, finding: Finding, now: Minute) {
   claim @reports.get(witness) is some(report) and report.finding == finding and report.at == now
   claim every other: Witness {
@@ -104,6 +109,10 @@ pub fn Dossier.check_against(
   is_open: Bool,
   now: Minute,
 ) -> List<(Text, Bool)> {
+  // Checking adds no report, and alters nobody's story or its date.
+  claim every witness: Witness { @story_of(witness) == (old self).story_of(witness) }
+  claim every verdict in result { traveler != :driver(verdict.0) }
+
   var verdicts = List<(Text, Bool)>()
   for witness in @reports.keys() {
     :driver(name) = witness else continue

@@ -65,6 +65,14 @@ pub fn Voice.observe(
     and report.finding.is_open == got_through
     and report.at == now
 
+  // It adds nothing under any other name, and can't improve the traveler's own record.
+  claim every other: Witness {
+    other == traveler
+      or @dossier(stretch).story_of(other) == (old self).dossier(stretch).story_of(other)
+  }
+
+  claim if traveler is :driver(name) { @records.row(name) == (old @records).row(name) }
+
   var dossier = @dossier(stretch)
   verdicts = dossier.check_against(traveler, got_through, now)
   dossier.file(traveler, if got_through { :got_through } else { :sank }, now)
@@ -155,7 +163,7 @@ pub spec fn Voice.is_believed_route(
   routes.connects(legs, from, to) and every leg in legs { @balance(leg.stretch, now) > 0 }
 }
 
-pub fn Voice.route(self, from: Place, to: Place, now: Minute) -> Route? {
+pub fn Voice.route(self, from: Place, to: Place, now: Minute) -> Route? uses nothing {
   claim if result is some(route) {
     @is_believed_route(route.legs, from, to, now) and route.km == routes.length(route.legs)
   }
