@@ -52,8 +52,16 @@ fn obey_voice(edit state: State, edit motorist: Motorist, edit rng: Rng) {
   if state.terrain.is_dry(leg.stretch) {
     motorist.progress = :driving(leg, state.now + leg.stretch.km)
   } else {
+    already_in = state.motorists.count(other => {
+      other.progress is :stranded(theirs, _) and theirs.stretch == leg.stretch
+    })
+
     motorist.progress = :stranded(leg, state.now)
-    state.news.broadcast(splash(motorist.name, leg, edit rng))
+
+    // Announcing every splash would drown out what the players are typing.
+    if already_in % 4 == 0 {
+      state.news.broadcast(splash(motorist.name, leg, already_in, edit rng))
+    }
   }
 }
 
@@ -79,6 +87,7 @@ const remarks: List<Text> = [
   "with a caravan in tow",
 ]
 
-fn splash(name: Str, leg: Leg, edit rng: Rng) -> Text {
-  "{name} has continued into the lake on {leg.stretch.label()}, {remarks[rng.below(remarks.size)]}."
+fn splash(name: Str, leg: Leg, already_in: Int, edit rng: Rng) -> Text {
+  tally = if already_in == 0 { "" } else { " That makes {already_in + 1}." }
+  "{name} has continued into the lake on {leg.stretch.label()}, {remarks[rng.below(remarks.size)]}.{tally}"
 }

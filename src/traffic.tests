@@ -20,6 +20,14 @@ test "a motorist follows the voice onto a flooded road, and complains 20 minutes
   expect state.motorists[0].progress is :resting(_) and state.motorists[0].place == :village
 }
 
+test "the radio announces the first splash on a stretch, and then every fourth" {
+  var state = world_at(:village, 45)
+  for _ in 0..6 { add_motorist(edit state, :village_island, :pub) }
+  pass(edit state, 1)
+  radio = state.news.since(0, "ann", true)
+  expect radio.size == 2 and radio[1].ends_with("That makes 5.")
+}
+
 test "an honest report sends a motorist the dry way" {
   var state = world_at(:village, 45)
   _ = play(edit state, "ann", "report pub closed")
