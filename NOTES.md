@@ -12,3 +12,18 @@
 4. When I ask why, I'm shown the evidence that the voice really decides by.
 5. A tow or a delivery is paid once, to one driver, and I never owe money.
 6. Nobody drives or reports under my name without my key, and what the server has confirmed survives a crash.
+
+## Other rules
+- The voice knows where the places are, and which are neighbors. It can only come to believe in a road between neighbors.
+- Repeating a report renews its date. It doesn't add weight beyond the witness's trust.
+- A report has to be made while parked at one end of the stretch. Every finished journey is evidence, whether or not the driver wants it to be.
+- Only a journey by another witness checks a report, and only the driver's latest, within an hour of it. A driver is checked at most once an hour on each stretch. The voice can't tell a lie from a road that has since flooded.
+- A van covers a kilometer a minute, and the truck half that. A vehicle that sets off on a dry road gets through, even if the road floods meanwhile.
+- A van stops at the water, and the voice learns nothing from that. A player who continues loses 12 minutes, and the voice learns that they sank.
+- The truck costs $15 a crossing. Where there's no dry way out, it costs no more than the driver has.
+- A stranded motorist tells the voice after 20 minutes, or when towed if that's sooner. After an hour the county recovers them, and nobody is paid.
+- A driver carries one parcel at a time, and can't abandon it. Its pay and the deadline for its tip go by the distance straight across the water.
+- The radio announces the first motorist in the water on a stretch, and then every fourth. A client that falls more than 50 items behind misses the oldest, and news from before a login isn't shown.
+- The world runs whenever the server does, and a van finishes its journey after its player leaves. The world stands still while it can't be saved.
+- A name is 2 to 16 ASCII letters or digits, in either case. A lost key can't be recovered. Two connections under one name share one van.
+- There's room for 10,000 names, and an address may try 20 sign-ups an hour. A line may have 256 bytes. A connection is closed after 5 minutes of silence before sign-in, or an hour after it, and at once for a wrong key or a first line that isn't a command.
