@@ -178,3 +178,23 @@ test "when more drivers than motorists tow at once, each motorist pays once" {
     expect replies.count(reply => reply.contains("Nobody needs a tow")) == names.size - towed.size
   })
 }
+
+test "when two drivers race for the only motorist, one is paid" {
+  with_server(() => {
+    names: List<Text> = ["ann", "bo"]
+    for name in names { _ = sign_up(name) }
+    for name in names { _ = send(name, "drive island") }
+
+    // Valley Road is under water from the start. Ann clears it until just one motorist is left.
+    expect becomes_true(2m, () => {
+      nearby = send("ann", "look").lines().first_where(line => line.starts_with("In the water"))
+        else return false
+      if nearby.contains(",") { _ = send("ann", "tow") }
+      not nearby.contains(",")
+    })
+
+    replies = simulate(only: [], () => tasks.map(names, name => send(name, "tow")))
+    expect replies.count(reply => reply.contains("You hook up")) == 1
+    expect replies.count(reply => reply.contains("Nobody needs a tow")) == 1
+  })
+}
