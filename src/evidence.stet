@@ -35,16 +35,29 @@ pub type Record { checks: List<Bool> = [] } where checks.size <= remembered_chec
 
 pub Record is store.Row
 
-pub fn Record.new() -> Record { Record {} }
+pub fn Record.new() -> Record {
+  claim result.checks.is_empty()
+
+  Record {}
+}
 
 pub fn Record.borne_out(self) -> Size { @checks.count(was_right => was_right) }
 
 pub fn Record.contradicted(self) -> Size { @checks.count(was_right => not was_right) }
 
 // Even a known liar counts for a little, so that there's a way back.
-pub fn Record.trust(self) -> Trust { max(50 + 5 * @borne_out() - 15 * @contradicted(), 5) }
+pub fn Record.trust(self) -> Trust {
+  claim result == max(50 + @checks.sum(was_right => if was_right { 5 } else { -15 }), 5)
+
+  max(50 + 5 * @borne_out() - 15 * @contradicted(), 5)
+}
 
 pub fn Record.with_check(self, was_right: Bool) -> Record {
+  claim result.checks == (if @checks.size < 10 { @checks[..] } else { @checks[1..] }) + [was_right]
+
+  // Being right never costs trust, and being wrong never earns it, whichever check drops off.
+  claim if was_right { result.trust() >= @trust() } else { result.trust() <= @trust() }
+
   Record { checks: (copy @checks.last_items(remembered_checks - 1)) + [was_right] }
 }
 
@@ -53,7 +66,12 @@ pub fn Record.with_check(self, was_right: Bool) -> Record {
 pub fn weight(trust: Trust, at: Minute, now: Minute) -> Int {
   claim 0 <= result <= trust
   claim if at == now { result == trust }
-  claim if at > now or now - at >= report_lifetime { result == 0 }
+  claim if at > now or now - at >= 360 { result == 0 }
+
+  // In between, it falls in a straight line over six hours, rounded down.
+  claim if at <= now < at + 360 {
+    360 * result <= trust * (at + 360 - now) < 360 * (result + 1)
+  }
 
   age = now - at
   if 0 <= age < report_lifetime { trust * (report_lifetime - age) / report_lifetime } else { 0 }

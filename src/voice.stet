@@ -25,6 +25,8 @@ pub fn Voice.dossier(self, stretch: Stretch) -> Dossier {
 pub fn Voice.record(self, name: Str) -> Record { @records.get(name) else Record.new() }
 
 pub fn Voice.trust(self, witness: Witness) -> Trust {
+  claim result == if witness is :driver(name) { @record(name).trust() } else { 30 }
+
   match witness {
     :driver(name) => @record(name).trust()
     :motorists => trust_in_motorists
@@ -98,7 +100,7 @@ spec fn Voice.vote(self, witness: Witness, report: Report, now: Minute) -> Int {
 }
 
 spec fn survey_vote(stretch: Stretch) -> Int {
-  if stretch.survey_name is none { 0 } else { survey_weight }
+  if stretch.survey_name is none { 0 } else { 15 }
 }
 
 // The weight of the evidence for a road, less the weight against it.
