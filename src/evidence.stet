@@ -103,8 +103,13 @@ pub spec fn Dossier.story_of(self, witness: Witness) -> (Finding, Minute)? {
   (report.finding, report.at)
 }
 
+pub spec fn Dossier.last_check_of(self, witness: Witness) -> Minute? {
+  (try @reports.get(witness)).checked_at
+}
+
 pub fn Dossier.file(edit self, witness: Witness, finding: Finding, now: Minute) {
   claim @reports.get(witness) is some(report) and report.finding == finding and report.at == now
+  claim @last_check_of(witness) == (old self).last_check_of(witness)
   claim every other: Witness {
     other == witness or @reports.get(other) == (old @reports).get(other)
   }
@@ -119,6 +124,21 @@ fn Report.is_due_a_check(self, now: Minute) -> Bool {
   is_recent and (@checked_at is not some(at) or now - at >= checking_period)
 }
 
+// Whether a journey now bears this witness out. It's none unless they're a driver other than the
+// traveler, who has reported within the hour, and hasn't been checked here within the hour.
+pub spec fn Dossier.verdict_on(
+  self,
+  witness: Witness,
+  traveler: Witness,
+  is_open: Bool,
+  now: Minute,
+) -> Bool? {
+  report = try @reports.get(witness)
+  if witness is :motorists or witness == traveler or now >= report.at + 60 { return none }
+  if report.checked_at is some(at) and now < at + 60 { return none }
+  report.finding.is_open == is_open
+}
+
 // Checks other drivers' recent reports against a traveler's journey. Returns each driver who was
 // checked, and whether they were borne out.
 pub fn Dossier.check_against(
@@ -129,10 +149,43 @@ pub fn Dossier.check_against(
 ) -> List<(Text, Bool)> {
   // Checking adds no report, and alters nobody's story or its date.
   claim every witness: Witness { @story_of(witness) == (old self).story_of(witness) }
-  claim every verdict in result { traveler != :driver(verdict.0) }
+
+  // Each driver who is due a check gets one, and nobody else does.
+  claim result.all_distinct(verdict => verdict.0)
+  claim every name: Text, was_right: Bool {
+    result.has((name, was_right))
+      == ((old self).verdict_on(:driver(name), traveler, is_open, now) == was_right)
+  }
+
+  claim every witness: Witness {
+    if (old self).verdict_on(witness, traveler, is_open, now) is none {
+      @last_check_of(witness) == (old self).last_check_of(witness)
+    } else {
+      @last_check_of(witness) == now
+    }
+  }
 
   var verdicts = List<(Text, Bool)>()
-  for witness in @reports.keys() {
+  witnesses = @reports.keys()
+  for done, witness in witnesses {
+    invariant every other: Witness { @story_of(other) == (old self).story_of(other) }
+    invariant verdicts.all_distinct(verdict => verdict.0)
+    invariant every name: Text, was_right: Bool {
+      verdicts.has((name, was_right))
+        == (witnesses[..done].has(:driver(name))
+          and (old self).verdict_on(:driver(name), traveler, is_open, now) == was_right)
+    }
+
+    invariant every other: Witness {
+      if witnesses[..done].has(other)
+          and (old self).verdict_on(other, traveler, is_open, now) is not none {
+        @last_check_of(other) == now
+      } else {
+        @last_check_of(other) == (old self).last_check_of(other)
+      }
+    }
+
+    prove not witnesses[..done].has(witness)
     :driver(name) = witness else continue
     edit report = @reports[witness]
     if witness != traveler and report.is_due_a_check(now) {

@@ -43,7 +43,19 @@ pub fn Voice.hear(edit self, witness: Witness, stretch: Stretch, is_open: Bool, 
     other == stretch or identical(@dossier(other), (old self).dossier(other))
   }
 
+  // Nor does it touch anyone else's report, or earn this witness an early check.
+  claim every other: Witness {
+    other == witness
+      or @dossier(stretch).reports.get(other) == (old self).dossier(stretch).reports.get(other)
+  }
+
+  claim @dossier(stretch).last_check_of(witness)
+    == (old self).dossier(stretch).last_check_of(witness)
+
   // It takes the place of whatever this witness said before, and counts once.
+  claim @dossier(stretch).story_of(witness) is some((finding, at))
+    and at == now
+    and if is_open { finding is :said_open } else { finding is :said_closed }
   claim @balance(stretch, now)
     == (old self).balance_without(witness, stretch, now)
       + if is_open { @trust(witness) } else { -@trust(witness) }
@@ -65,6 +77,7 @@ pub fn Voice.observe(
   // A journey takes the place of whatever this witness showed before, too.
   claim @dossier(stretch).reports.get(traveler) is some(report)
     and report.finding.is_open == got_through
+    and report.finding is :got_through | :sank
     and report.at == now
 
   // It adds nothing under any other name, and can't improve the traveler's own record.
@@ -75,11 +88,53 @@ pub fn Voice.observe(
 
   claim if traveler is :driver(name) { @records.row(name) == (old @records).row(name) }
 
+  // It says nothing about another stretch.
+  claim every other: Stretch {
+    other == stretch or identical(@dossier(other), (old self).dossier(other))
+  }
+
+  // A driver who is due a check gets just one, and every other record stays as it was.
+  claim every name: Text {
+    match (old self).dossier(stretch).verdict_on(:driver(name), traveler, got_through, now) {
+      some(was_right) => @record(name) == (old self).record(name).with_check(was_right)
+      none => @record(name) == (old self).record(name)
+    }
+  }
+
+  // The time of each check is noted, so no other journey here can check them for an hour.
+  claim every witness: Witness {
+    if (old self).dossier(stretch).verdict_on(witness, traveler, got_through, now) is none {
+      @dossier(stretch).last_check_of(witness) == (old self).dossier(stretch).last_check_of(witness)
+    } else {
+      @dossier(stretch).last_check_of(witness) == now
+    }
+  }
+
+  // It returns just those checks.
+  claim result.all_distinct(verdict => verdict.0)
+  claim every name: Text, was_right: Bool {
+    result.has((name, was_right))
+      == ((old self).dossier(stretch).verdict_on(:driver(name), traveler, got_through, now)
+        == was_right)
+  }
+
   var dossier = @dossier(stretch)
   verdicts = dossier.check_against(traveler, got_through, now)
   dossier.file(traveler, if got_through { :got_through } else { :sank }, now)
   @dossiers.put(stretch.name, dossier)
-  for (name, was_right) in verdicts { @records.put(name, @record(name).with_check(was_right)) }
+  for done, (name, was_right) in verdicts {
+    invariant every i in 0..done {
+      @record(verdicts[i].0) == (old self).record(verdicts[i].0).with_check(verdicts[i].1)
+    }
+
+    invariant every other: Text {
+      verdicts[..done].any(verdict => verdict.0 == other)
+        or @records.row(other) == (old @records).row(other)
+    }
+
+    @records.put(name, @record(name).with_check(was_right))
+  }
+
   verdicts
 }
 
