@@ -197,6 +197,19 @@ pub fn Dossier.check_against(
   verdicts
 }
 
+// This witness's report, unless it's six hours old.
+pub spec fn Dossier.unfaded(self, witness: Witness, now: Minute) -> Report? {
+  report = try @reports.get(witness)
+  if now < report.at + 360 { report } else { none }
+}
+
+pub spec fn Dossier.is_rest_of(self, earlier: Dossier, now: Minute) -> Bool {
+  @reports.entry_list() == earlier.reports.entry_list().filter(entry => now < entry.value.at + 360)
+}
+
 pub fn Dossier.forget_faded(edit self, now: Minute) {
+  claim every witness: Witness { @reports.get(witness) == (old self).unfaded(witness, now) }
+  claim @is_rest_of(old self, now)
+
   @reports.retain((_, report) => now - report.at < report_lifetime)
 }

@@ -139,9 +139,68 @@ pub fn Voice.observe(
 }
 
 pub fn Voice.forget_faded(edit self, now: Minute) {
-  for stretch in Stretch.all {
+  // It drops the reports that are six hours old, and nothing else.
+  claim identical(@records, old @records)
+  claim every stretch: Stretch, witness: Witness {
+    @dossier(stretch).reports.get(witness) == (old self).dossier(stretch).unfaded(witness, now)
+  }
+
+  // That makes no difference to what the voice believes, now or later.
+  claim every stretch: Stretch, later: Minute {
+    if later >= now {
+      @balance(stretch, later) == (old self).balance(stretch, later)
+    }
+  }
+
+  for done, stretch in Stretch.all {
+    invariant every other: Stretch, witness: Witness {
+      if Int(other) < done {
+        @dossier(other).reports.get(witness) == (old self).dossier(other).unfaded(witness, now)
+      }
+    }
+
+    invariant every other: Stretch {
+      if Int(other) < done {
+        @dossier(other).is_rest_of((old self).dossier(other), now)
+      } else {
+        identical(@dossier(other), (old self).dossier(other))
+      }
+    }
+
     _ = @dossiers.update(stretch.name, dossier => dossier.forget_faded(now))
   }
+
+  prove every stretch: Stretch, later: Minute {
+    if later >= now {
+      @balance(stretch, later) == (old self).balance(stretch, later)
+    }
+  } by {
+    faded_reports_weigh_nothing(old self, self, stretch, now, later)
+  }
+}
+
+proof fn faded_reports_weigh_nothing(
+  before: Voice,
+  after: Voice,
+  stretch: Stretch,
+  now: Minute,
+  later: Minute,
+) {
+  require identical(after.records, before.records), now <= later
+  require after.dossier(stretch).is_rest_of(before.dossier(stretch), now)
+  claim after.balance(stretch, later) == before.balance(stretch, later)
+
+  entries = before.dossier(stretch).reports.entry_list()
+  filter_sum(
+    entries,
+    entry => now < entry.value.at + 360,
+    entry => after.vote(entry.key, entry.value, later),
+  )
+  sum_same(
+    entries,
+    entry => if now < entry.value.at + 360 { after.vote(entry.key, entry.value, later) } else { 0 },
+    entry => before.vote(entry.key, entry.value, later),
+  )
 }
 
 // ## Belief
