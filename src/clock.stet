@@ -4,17 +4,47 @@ import tasks
 import server/rules
 import ./atlas { Stretch }
 import ./driving
+import ./lessons
 import ./speech
 import ./state { database, State }
 import ./traffic
 
 pub fn tick(edit state: State, edit rng: Rng) {
+  // The voice learns of each journey that ends, and of nothing else, wherever the water is.
+  claim state.now == old state.now + 1
+  claim lessons.explain(
+    lessons.of_minute((old state.drivers).entries(), old state.motorists, state.now),
+    old state.voice,
+    state.voice,
+    state.now,
+  )
+
   state.now += 1
+  spec of_drivers = lessons.of_drivers(state.drivers.entries(), state.now)
+  spec of_crowd = lessons.of_motorists(state.motorists, state.now)
   state.terrain.advance(state.now, edit rng)
   driving.advance(edit state)
+  spec after_drivers = state.voice
   traffic.advance(edit state, edit rng)
+  proof lessons.one_after_another(
+    of_drivers,
+    of_crowd,
+    old state.voice,
+    after_drivers,
+    state.voice,
+    state.now,
+  )
+  spec after_crowd = state.voice
   announce_changes_of_mind(edit state)
   if state.now % 60 == 0 { state.voice.forget_faded(state.now) }
+  proof lessons.one_after_another(
+    of_drivers + of_crowd,
+    lessons.of_hour(state.now),
+    old state.voice,
+    after_crowd,
+    state.voice,
+    state.now,
+  )
 }
 
 fn announce_changes_of_mind(edit state: State) {

@@ -3,6 +3,7 @@
 import random { Rng }
 import ./atlas { Leg, Place }
 import ./drivers { Driver, Task }
+import ./lessons
 import ./parcels
 import ./refusal { refuse }
 import ./speech
@@ -142,17 +143,80 @@ pub fn report(edit state: State, name: Str, to: Place, is_open: Bool) -> Text {
 
 // Ends each task whose time is up.
 pub fn advance(edit state: State) {
+  claim lessons.explain(
+    lessons.of_drivers((old state.drivers).entries(), state.now),
+    old state.voice,
+    state.voice,
+    state.now,
+  )
+  claim identical(state, State {
+    ..old state,
+    voice: state.voice,
+    news: state.news,
+    drivers: state.drivers,
+  })
+
+  due = due_tasks(state)
+  for done, (name, task) in due {
+    invariant identical(state, State {
+      ..old state,
+      voice: state.voice,
+      news: state.news,
+      drivers: state.drivers,
+    })
+
+    invariant lessons.explain(
+      lessons.of_tasks(due[..done]),
+      old state.voice,
+      state.voice,
+      state.now,
+    )
+
+    spec between = state.voice
+    finish(edit state, name, task)
+    proof lessons.one_after_another(
+      lessons.of_tasks(due[..done]),
+      lessons.of_task(name, task),
+      old state.voice,
+      between,
+      state.voice,
+      state.now,
+    )
+  }
+}
+
+fn due_tasks(state: State) -> List<(Text, Task)> {
+  claim lessons.of_tasks(result) == lessons.of_drivers(state.drivers.entries(), state.now)
+
   var due = List<(Text, Task)>()
+  spec rows = state.drivers.entries()
+  spec var seen = 0
   for row in state.drivers.all() {
+    invariant 0 <= seen and seen + _rest.rows_left().size() == rows.size
+    invariant every i in 0..rows.size { _rest.rows_left().has(rows[i].0) == (i >= seen) }
+    invariant lessons.of_tasks(due) == lessons.of_drivers(rows[..seen], state.now)
+
+    prove rows.any(other => other.0 == row.key())
+    prove row.key() >= rows[seen].0
+    prove row.key() == rows[seen].0
+    spec seen += 1
     if row.value().activity is :busy(task, until) and until <= state.now {
       due.push((row.key(), task))
     }
   }
 
-  for (name, task) in due { finish(edit state, name, task) }
+  due
 }
 
 fn finish(edit state: State, name: Str, task: Task) {
+  claim lessons.explain(lessons.of_task(name, task), old state.voice, state.voice, state.now)
+  claim identical(state, State {
+    ..old state,
+    voice: state.voice,
+    news: state.news,
+    drivers: state.drivers,
+  })
+
   var driver = state.driver(name)
   driver.activity = :parked
   match task {

@@ -5,6 +5,7 @@ import ./accounts { Accounts, Name }
 import ./atlas { Stretch }
 import ./drivers { Driver }
 import ./evidence { Minute, Witness }
+import ./lessons
 import ./motorists { Motorist }
 import ./news { News }
 import ./terrain { Terrain }
@@ -44,6 +45,9 @@ pub fn State.driver(self, name: Str) -> Driver {
 
 // Shows the voice a journey, and tells each driver whose report it bears out or contradicts.
 pub fn State.record_journey(edit self, traveler: Witness, stretch: Stretch, got_through: Bool) {
+  claim lessons.explain([:journey(traveler, stretch, got_through)], old @voice, @voice, @now)
+  claim identical(self, State { ..old self, voice: @voice, news: @news })
+
   for (name, was_right) in @voice.observe(traveler, stretch, got_through, @now) {
     verdict = if was_right { "was borne out" } else { "was contradicted" }
     trust = @voice.record(name).trust()

@@ -2,6 +2,7 @@
 // hard way.
 import random { Rng }
 import ./atlas { Leg, Place }
+import ./lessons
 import ./motorists { Motorist }
 import ./state { State }
 
@@ -13,14 +14,60 @@ const minutes_to_wrecker = 60
 const minutes_to_dry_out = 10
 
 pub fn advance(edit state: State, edit rng: Rng) {
+  claim lessons.explain(
+    lessons.of_motorists(old state.motorists, state.now),
+    old state.voice,
+    state.voice,
+    state.now,
+  )
+  claim identical(state, State {
+    ..old state,
+    voice: state.voice,
+    news: state.news,
+    motorists: state.motorists,
+  })
+
   for i in 0..state.motorists.size {
+    invariant identical(state, State {
+      ..old state,
+      voice: state.voice,
+      news: state.news,
+      motorists: state.motorists,
+    })
+
+    invariant state.motorists.size == old state.motorists.size
+    invariant state.motorists[i..] == (old state.motorists)[i..]
+    invariant lessons.explain(
+      lessons.of_motorists((old state.motorists)[..i], state.now),
+      old state.voice,
+      state.voice,
+      state.now,
+    )
+
+    spec between = state.voice
     var motorist = copy state.motorists[i]
     move(edit state, edit motorist, edit rng)
     state.motorists[i] = motorist
+    proof lessons.one_after_another(
+      lessons.of_motorists((old state.motorists)[..i], state.now),
+      lessons.of_motorist((old state.motorists)[i], state.now),
+      old state.voice,
+      between,
+      state.voice,
+      state.now,
+    )
   }
 }
 
 fn move(edit state: State, edit motorist: Motorist, edit rng: Rng) {
+  claim lessons.explain(
+    lessons.of_motorist(old motorist, state.now),
+    old state.voice,
+    state.voice,
+    state.now,
+  )
+  claim identical(state, State { ..old state, voice: state.voice, news: state.news })
+
   match motorist.progress {
     :resting(until) => if until <= state.now {
       elsewhere = Place.all.filter(place => place != motorist.place)
