@@ -52,6 +52,10 @@ pub table Stretch  | a: Place  | b: Place  | km: Km | survey_name: Str? {
 
 pub fn Stretch.label(self) -> Text { "{@a.name}-{@b.name}" }
 
+pub spec fn Stretch.joins(self, one: Place, other: Place) -> Bool {
+  (@a == one and @b == other) or (@a == other and @b == one)
+}
+
 // A stretch, taken in one direction.
 pub data Leg { stretch: Stretch, is_reversed: Bool }
 
@@ -75,6 +79,9 @@ pub fn legs_from(place: Place) -> List<Leg> {
 }
 
 pub fn leg_between(from: Place, to: Place) -> Leg? {
+  claim if result is some(leg) { leg.from() == from and leg.to() == to }
+  claim (result is none) == every stretch: Stretch { not stretch.joins(from, to) }
+
   legs_from(from).first_where(leg => leg.to() == to)
 }
 

@@ -2,11 +2,13 @@
 import random
 import ./atlas { Place }
 import ./driving
+import ./lessons
 import ./refusal { refuse }
 import ./speech
 import ./state { State }
 import ./towing
 import ./views
+import ./voice { Voice }
 
 // A query only reads the world.
 pub type Query = help | look | map | scores | stranded | route(Place) | why(from: Place?, to: Place)
@@ -106,7 +108,22 @@ fn why(state: State, from: Place, to: Place) -> Text {
   speech.why(state.voice, leg.stretch, state.now)
 }
 
+// Whether the voice went from `before` to `after` by just what this action shows it.
+spec fn explains(action: Action, name: Text, before: State, after: Voice) -> Bool {
+  place = before.drivers.row(name)?.place else return false
+  match action {
+    :report(to, is_open) => atlas.leg_between(place, to) is some(leg)
+      and lessons.explain([:report(name, leg.stretch, is_open)], before.voice, after, before.now)
+    :tow => towing.next_in_line(before.motorists, place) is some(motorist)
+      and lessons.explain(lessons.of_rescue(motorist, before.now), before.voice, after, before.now)
+    else => identical(after, before.voice)
+  }
+}
+
 pub fn perform(edit state: State, name: Str, action: Action, seed: Int) -> Text {
+  // The voice only hears what the player reports, or the complaint of a motorist whom they tow.
+  claim if succeeds { explains(action, name, old state, state.voice) }
+
   var rng = random.new(seed)
   match action {
     :drive(to) => driving.drive(edit state, name, to)

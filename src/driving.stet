@@ -136,8 +136,25 @@ pub fn continue_ahead(edit state: State, name: Str) -> Text {
 
 // A driver has to be at one end of the stretch, but needn't tell the truth.
 pub fn report(edit state: State, name: Str, to: Place, is_open: Bool) -> Text {
+  claim succeeds
+    == ((old state).drivers.row(name) is some(driver)
+      and driver.activity is not :busy(_, _)
+      and atlas.leg_between(driver.place, to) is not none)
+  claim if succeeds { state.has_one_report_since(old state) }
+  claim if succeeds {
+    (old state).drivers.row(name) is some(driver)
+      and atlas.leg_between(driver.place, to) is some(leg)
+      and lessons.explain(
+        [:report(name, leg.stretch, is_open)],
+        old state.voice,
+        state.voice,
+        state.now,
+      )
+  }
+
   stretch = way_out(free_driver(state, name).place, to).stretch
   state.voice.hear(:driver(name), stretch, is_open, state.now)
+  prove lessons.explain([:report(name, stretch, is_open)], old state.voice, state.voice, state.now)
   speech.acknowledge(state.voice, stretch, is_open, state.now)
 }
 

@@ -52,8 +52,15 @@ pub fn Record.trust(self) -> Trust {
   max(50 + 5 * @borne_out() - 15 * @contradicted(), 5)
 }
 
+pub spec fn Record.history(self) -> [Bool] { @checks }
+
+// The last ten checks, once this one is among them.
+pub spec fn with_latest(checks: [Bool], was_right: Bool) -> [Bool] {
+  (if checks.size < 10 { checks } else { checks[1..] }) + [was_right]
+}
+
 pub fn Record.with_check(self, was_right: Bool) -> Record {
-  claim result.checks == (if @checks.size < 10 { @checks[..] } else { @checks[1..] }) + [was_right]
+  claim result.checks == with_latest(@checks, was_right)
 
   // Being right never costs trust, and being wrong never earns it, whichever check drops off.
   claim if was_right { result.trust() >= @trust() } else { result.trust() <= @trust() }
@@ -124,8 +131,21 @@ fn Report.is_due_a_check(self, now: Minute) -> Bool {
   is_recent and (@checked_at is not some(at) or now - at >= checking_period)
 }
 
-// Whether a journey now bears this witness out. It's none unless they're a driver other than the
-// traveler, who has reported within the hour, and hasn't been checked here within the hour.
+// Whether a journey now bears out this witness's report. It's none unless they're a driver other
+// than the traveler, who has reported within the hour, and hasn't been checked here within the
+// hour.
+pub spec fn Report.verdict(
+  self,
+  witness: Witness,
+  traveler: Witness,
+  is_open: Bool,
+  now: Minute,
+) -> Bool? {
+  if witness is :motorists or witness == traveler or now >= @at + 60 { return none }
+  if @checked_at is some(at) and now < at + 60 { return none }
+  @finding.is_open == is_open
+}
+
 pub spec fn Dossier.verdict_on(
   self,
   witness: Witness,
@@ -133,10 +153,7 @@ pub spec fn Dossier.verdict_on(
   is_open: Bool,
   now: Minute,
 ) -> Bool? {
-  report = try @reports.get(witness)
-  if witness is :motorists or witness == traveler or now >= report.at + 60 { return none }
-  if report.checked_at is some(at) and now < at + 60 { return none }
-  report.finding.is_open == is_open
+  (try @reports.get(witness)).verdict(witness, traveler, is_open, now)
 }
 
 // Checks other drivers' recent reports against a traveler's journey. Returns each driver who was

@@ -2,7 +2,7 @@
 // terrain, and none of it runs in the game.
 import ./atlas { Stretch }
 import ./drivers { Driver, Task }
-import ./evidence { Minute, Witness }
+import ./evidence { Minute, Report, Witness }
 import ./motorists { Motorist }
 import ./voice { Voice }
 
@@ -11,28 +11,74 @@ pub type Lesson =
   | journey(traveler: Witness, stretch: Stretch, got_through: Bool)
   | fading
 
-// This always returns a voice. To a proof, none stands for a call that runs out of memory.
-fn taught(voice: Voice, lesson: Lesson, now: Minute) -> Voice? {
-  var wiser = copy voice
+// ## What a lesson does
+
+// What one lesson makes of this witness's report on this stretch.
+spec fn revised(
+  held: Report?,
+  witness: Witness,
+  stretch: Stretch,
+  lesson: Lesson,
+  now: Minute,
+) -> Report? {
+  checked_at = if held is some(report) { report.checked_at } else { none }
   match lesson {
-    :report(name, stretch, is_open) => wiser.hear(:driver(name), stretch, is_open, now)
-    :journey(traveler, stretch, got_through) =>
-      _ = wiser.observe(traveler, stretch, got_through, now)
-    :fading => wiser.forget_faded(now)
+    :report(name, there, is_open) if there == stretch and witness == :driver(name) => {
+      Report { finding: if is_open { :said_open } else { :said_closed }, at: now, checked_at }
+    }
+    :journey(traveler, there, got_through) if there == stretch and witness == traveler => {
+      Report { finding: if got_through { :got_through } else { :sank }, at: now, checked_at }
+    }
+    :journey(traveler, there, got_through) if there == stretch => {
+      report = try held
+      if report.verdict(witness, traveler, got_through, now) is none {
+        report
+      } else {
+        Report { ..report, checked_at: now }
+      }
+    }
+    :fading if held is some(report) and now >= report.at + 360 => none
+    else => held
   }
-
-  wiser
 }
 
-spec fn taught_all(voice: Voice, lessons: [Lesson], now: Minute) -> Voice? {
-  last = lessons.last() else return voice
-  taught(try taught_all(voice, lessons[..lessons.size - 1], now), last, now)
+spec fn report_after(
+  lessons: [Lesson],
+  voice: Voice,
+  witness: Witness,
+  stretch: Stretch,
+  now: Minute,
+) -> Report? {
+  last = lessons.last() else return voice.dossier(stretch).reports.get(witness)
+  revised(
+    report_after(lessons[..lessons.size - 1], voice, witness, stretch, now),
+    witness,
+    stretch,
+    last,
+    now,
+  )
 }
 
-// Whether `after` is what `before` becomes with just these lessons, in this order.
+spec fn record_after(lessons: [Lesson], voice: Voice, name: Text, now: Minute) -> [Bool] {
+  last = lessons.last() else return voice.record(name).history()
+  earlier = lessons[..lessons.size - 1]
+  checks = record_after(earlier, voice, name, now)
+  :journey(traveler, stretch, got_through) = last else return checks
+  report = report_after(earlier, voice, :driver(name), stretch, now) else return checks
+  was_right = report.verdict(:driver(name), traveler, got_through, now) else return checks
+  evidence.with_latest(checks, was_right)
+}
+
+// Whether every report and record in `after` is what these lessons, in this order, make of
+// `before`.
 pub spec fn explain(lessons: [Lesson], before: Voice, after: Voice, now: Minute) -> Bool {
-  expected = taught_all(before, lessons, now) else return true
-  identical(after, expected)
+  (every witness: Witness, stretch: Stretch {
+    after.dossier(stretch).reports.get(witness)
+      == report_after(lessons, before, witness, stretch, now)
+  })
+    and every name: Text {
+      after.record(name).history() == record_after(lessons, before, name, now)
+    }
 }
 
 pub proof fn one_after_another(
@@ -46,21 +92,27 @@ pub proof fn one_after_another(
   require explain(first, before, between, now), explain(second, between, after, now)
   claim explain(first + second, before, after, now)
 
-  splits(first, second, before, now)
+  carries_on(first, second, before, between, now)
 }
 
-proof fn splits(first: [Lesson], second: [Lesson], voice: Voice, now: Minute) {
-  claim match taught_all(voice, first, now) {
-    some(between) =>
-      identical(taught_all(voice, first + second, now), taught_all(between, second, now))
-    none => taught_all(voice, first + second, now) is none
+proof fn carries_on(first: [Lesson], second: [Lesson], before: Voice, between: Voice, now: Minute) {
+  require explain(first, before, between, now)
+  claim every witness: Witness, stretch: Stretch {
+    report_after(first + second, before, witness, stretch, now)
+      == report_after(second, between, witness, stretch, now)
+  }
+
+  claim every name: Text {
+    record_after(first + second, before, name, now) == record_after(second, between, name, now)
   }
 
   if not second.is_empty() {
-    splits(first, second[..second.size - 1], voice, now)
+    carries_on(first, second[..second.size - 1], before, between, now)
     prove (first + second)[..first.size + second.size - 1] == first + second[..second.size - 1]
   }
 }
+
+// ## When lessons come
 
 // The voice can't tell a crossing from a drive.
 pub spec fn of_task(name: Text, task: Task) -> [Lesson] {
@@ -101,4 +153,13 @@ pub spec fn of_minute(drivers: [(Text, Driver)], motorists: [Motorist], now: Min
 
 pub spec fn of_hour(now: Minute) -> [Lesson] {
   if now % 60 == 0 { [:fading] } else { [] }
+}
+
+// A motorist who is towed before they've complained does so at once.
+pub spec fn of_rescue(motorist: Motorist, now: Minute) -> [Lesson] {
+  if motorist.progress is :stranded(leg, since) and now < since + 20 {
+    [:journey(:motorists, leg.stretch, false)]
+  } else {
+    []
+  }
 }

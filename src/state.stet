@@ -31,6 +31,43 @@ pub const database = saved_state.Database<State>.new()
 pub State is saved_state.Stored {
   fn rules(before: State, after: State, edit tx: saved_state.Tx) {
     tx.guard_rule("time never goes back", after.now >= before.now)
+
+    // These are proved of every change, including any that's added later, and cost nothing to run.
+    if not tx.skips_proof {
+      // The voice learns only from a report, a finished journey, a complaint or fading.
+      proved require after.now == before.now or after.is_a_minute_after(before)
+      proved require after.now != before.now
+        or identical(after.voice, before.voice)
+        or after.has_one_report_since(before)
+        or after.has_one_complaint_since(before)
+    }
+  }
+}
+
+// Whether a minute has passed, in which the voice has learned just of the journeys that ended.
+pub spec fn State.is_a_minute_after(self, before: State) -> Bool {
+  @now == before.now + 1
+    and lessons.explain(
+      lessons.of_minute(before.drivers.entries(), before.motorists, @now),
+      before.voice,
+      @voice,
+      @now,
+    )
+}
+
+// Whether the voice has heard one report, from a driver who stood at one end of the stretch.
+pub spec fn State.has_one_report_since(self, before: State) -> Bool {
+  any name: Text, stretch: Stretch, is_open: Bool {
+    before.drivers.row(name) is some(driver)
+      and driver.activity is not :busy(_, _)
+      and (stretch.a == driver.place or stretch.b == driver.place)
+      and lessons.explain([:report(name, stretch, is_open)], before.voice, @voice, @now)
+  }
+}
+
+pub spec fn State.has_one_complaint_since(self, before: State) -> Bool {
+  any motorist in before.motorists {
+    lessons.explain(lessons.of_rescue(motorist, @now), before.voice, @voice, @now)
   }
 }
 

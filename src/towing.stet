@@ -1,6 +1,7 @@
 // Pulling motorists out of the lake, for a fee.
 import ./atlas { Place }
 import ./driving
+import ./lessons
 import ./motorists { Motorist }
 import ./refusal { refuse }
 import ./state { State }
@@ -13,6 +14,13 @@ const minutes_towing = 8
 // A winch reaches from either end of the stretch.
 pub fn is_within_reach(motorist: Motorist, place: Place) -> Bool {
   motorist.progress is :stranded(leg, _) and (leg.from() == place or leg.to() == place)
+}
+
+// The motorist whom a tow from this place would pull out.
+pub spec fn next_in_line(motorists: [Motorist], place: Place) -> Motorist? {
+  motorists.first_where(motorist => {
+    motorist.progress is :stranded(leg, _) and (leg.stretch.a == place or leg.stretch.b == place)
+  })
 }
 
 spec fn stranded_count(state: State) -> Int {
@@ -29,6 +37,8 @@ pub fn tow(edit state: State, name: Str) -> Text {
       and state.drivers.differs_only_at(old state.drivers, name)
       and stranded_count(state) == stranded_count(old state) - 1
   }
+
+  claim if succeeds { state.has_one_complaint_since(old state) }
 
   var driver = driving.free_driver(state, name)
   at = state.motorists.find_where(motorist => is_within_reach(motorist, driver.place))

@@ -114,6 +114,13 @@ fn obey_voice(edit state: State, edit motorist: Motorist, edit rng: Rng) {
 
 // Puts a stranded motorist ashore. One who hasn't yet complained to the voice does so now.
 pub fn rescue(edit state: State, at: Size, shore: Place) {
+  claim lessons.explain(
+    lessons.of_rescue((old state.motorists)[at], state.now),
+    old state.voice,
+    state.voice,
+    state.now,
+  )
+
   :stranded(leg, since) = state.motorists[at].progress else panic("only the stranded are rescued")
   if state.now - since < minutes_to_complain {
     state.record_journey(:motorists, leg.stretch, false)
