@@ -1,5 +1,5 @@
 // Lets a test play in a world of its own, with no server.
-import random
+import random { Rng }
 import ./accounts { Name }
 import ./atlas { Leg, Place, Stretch }
 import ./clock
@@ -57,3 +57,48 @@ fn run(edit state: State, name: Str, line: Str) -> Text {
 }
 
 pub fn news_for(state: State, name: Str) -> List<Text> { state.news.since(0, name, false) }
+
+// ## Random games
+
+pub const players: List<Text> = ["ann", "bo"]
+
+// Returns a world with its whole crowd, in which ann and bo can afford to take the truck often.
+pub fn crowded_world(place: Place, level: Level) -> State {
+  var state = world_at(place, level)
+  state.motorists = motorists.crowd()
+  for name in players {
+    _ = state.drivers.update(name, driver => { driver.cash = 300 })
+  }
+
+  state
+}
+
+// Returns a command that's likely to be accepted from a driver at this place.
+pub fn likely_line(place: Place, edit rng: Rng) -> Text {
+  ways = atlas.legs_from(place)
+  next = ways[rng.below(ways.size)].to().name
+  far = Place.all[rng.below(Place.all.size)].name
+  lines: List<Text> = [
+    "report {next} open",
+    "report {next} closed",
+    "drive {next}",
+    "ford {next}",
+    "go {far}",
+    "go",
+    "ford",
+    "continue",
+    "tow",
+    "job",
+    "stop",
+  ]
+
+  copy lines[rng.below(lines.size)]
+}
+
+// Has each player try a likely command.
+pub fn take_turns(edit state: State, edit rng: Rng) {
+  for name in players {
+    line = likely_line(state.driver(name).place, edit rng)
+    _ = play(edit state, name, line)
+  }
+}
