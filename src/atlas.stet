@@ -64,6 +64,8 @@ pub fn Leg.from(self) -> Place {
 }
 
 pub fn Leg.to(self) -> Place {
+  claim @stretch.joins(@from(), result)
+
   if @is_reversed { @stretch.a } else { @stretch.b }
 }
 

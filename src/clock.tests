@@ -1,7 +1,8 @@
-import ./atlas { Place }
-import ./helpers { crowded_world, play, take_turns }
+import ./atlas { Leg, Place }
+import ./drivers { Activity }
+import ./helpers { crowded_world, play, players, take_turns }
 import ./terrain { Level, Terrain }
-import ./voice
+import ./voice { Voice }
 
 fn all_evidence(state: State) -> List<voice.Case> {
   Stretch.all.map(stretch => state.voice.case_for(stretch, state.now))
@@ -42,7 +43,7 @@ test "while nobody travels, a flood and a drought leave the voice with the same 
   }
 
   state.motorists = []
-  for name in helpers.players {
+  for name in players {
     _ = state.drivers.update(name, driver => { driver.activity = :parked })
   }
 
@@ -60,4 +61,89 @@ test "while nobody travels, a flood and a drought leave the voice with the same 
   expect flood.news.since(0, "ann", true) == drought.news.since(0, "ann", true)
   expect all_evidence(flood).all(case => case.testimony.is_empty())
   expect flood.announced_roads == State {}.announced_roads
+}
+
+// Returns how far each place is from `to` on the believed map, without the voice's own planner.
+fn distances(voice: Voice, to: Place, now: Int) -> Map<Place, Int> {
+  roads = Stretch.all.filter(stretch => voice.believes(stretch, now))
+  var km = Map.of_pairs([(to, 0)])
+  for _ in Place.all {
+    for road in roads {
+      for (near, far) in [(road.a, road.b), (road.b, road.a)] {
+        known = km.get(near) else continue
+        km[far] = min(km.get(far) else 1000, known + road.km)
+      }
+    }
+  }
+
+  km
+}
+
+// A traveler who takes no leg has to have arrived, or to have no route.
+fn check_leg(voice: Voice, taken: Leg?, from: Place, to: Place, now: Int) {
+  km = distances(voice, to, now)
+  if taken is some(leg) {
+    expect leg.from() == from and voice.believes(leg.stretch, now)
+    expect km[from] == leg.stretch.km + km[leg.to()]
+  } else {
+    expect from == to or not km.has(from)
+  }
+}
+
+fn leg_ahead(activity: Activity) -> Leg? {
+  if activity is :busy(:driving(leg), _) | :at_edge(leg) { leg } else { none }
+}
+
+// Replays the minute's journeys one at a time, since each can change the next traveler's route.
+fn check_legs_of_minute(before: State, after: State) {
+  var voice = copy before.voice
+  now = after.now
+  for name in players {
+    (was, driver) = (before.driver(name), after.driver(name))
+    if was.activity is :busy(:sinking(leg), until) and until == now {
+      _ = voice.observe(:driver(name), leg.stretch, false, now)
+    }
+
+    if was.activity is :busy(:driving(leg) | :fording(leg), until) and until == now {
+      _ = voice.observe(:driver(name), leg.stretch, true, now)
+      check_leg(voice, leg_ahead(driver.activity), leg.to(), was.destination else leg.to(), now)
+    }
+  }
+
+  for i, motorist in after.motorists {
+    was = before.motorists[i]
+    taken = if motorist.progress is :driving(leg, _) | :stranded(leg, _) { some(leg) } else { none }
+    match was.progress {
+      :resting(until) if until == now =>
+        check_leg(voice, taken, was.place, motorist.destination, now)
+      :driving(leg, until) if until == now => {
+        _ = voice.observe(:motorists, leg.stretch, true, now)
+        check_leg(voice, taken, leg.to(), was.destination, now)
+      }
+      :stranded(leg, since) if now == since + 20 =>
+        _ = voice.observe(:motorists, leg.stretch, false, now)
+      :stranded(_, since) if now == since + 60 => expect taken is none
+      else => expect motorist == was
+    }
+  }
+}
+
+test "in any game, each leg that a van or a motorist is sent on begins a shortest believed route" (
+  start: Place,
+  level: Level,
+  seed: Int,
+) {
+  var state = crowded_world(start, level), rng = random.new(seed)
+  for _ in 0..130 {
+    take_turns(edit state, edit rng)
+    to = Place.all[rng.below(Place.all.size)]
+    if play(edit state, "ann", "go {to.name}").starts_with("VOICE") {
+      ann = state.driver("ann")
+      check_leg(state.voice, leg_ahead(ann.activity), ann.place, to, state.now)
+    }
+
+    before = copy state
+    tick(edit state, edit rng)
+    check_legs_of_minute(before, state)
+  }
 }

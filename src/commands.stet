@@ -90,6 +90,10 @@ fn parse_place(word: Str) -> Place {
 }
 
 pub fn answer(state: State, name: Str, query: Query) -> Text {
+  claim if query is :route(to) and state.drivers.row(name) is some(driver) {
+    succeeds and speech.are_right_directions(result, state.voice, driver.place, to, state.now)
+  }
+
   match query {
     :help => help
     :look => views.look(state, name)

@@ -26,6 +26,10 @@ pub fn free_driver(state: State, name: Str) -> Driver {
 }
 
 pub fn way_out(from: Place, to: Place) -> Leg {
+  claim if succeeds {
+    atlas.leg_between(from, to) == result and result.stretch.joins(from, to)
+  }
+
   if from == to { fail refuse("You're at {to.title} already.") }
   atlas.leg_between(from, to)
     else fail refuse("There's no direct way from {from.title} to {to.title}.")
@@ -54,6 +58,14 @@ pub fn take_job(edit state: State, name: Str, edit rng: Rng) -> Text {
 
 // With no place given, this resumes the last journey, or else heads for the parcel's address.
 pub fn go(edit state: State, name: Str, place: Place?) -> Text {
+  claim if succeeds {
+    (old state).drivers.row(name) is some(was)
+      and (place else was.destination else was.parcel?.to) is some(to)
+      and state.drivers.row(name) is some(driver)
+      and driver.place == was.place
+      and is_obeying(driver, to, state)
+  }
+
   var driver = free_driver(state, name)
   to = place else driver.destination else driver.parcel?.to else fail refuse("Go where?")
   if to == driver.place { fail refuse("You're at {to.title} already.") }
@@ -71,8 +83,31 @@ pub fn stop(edit state: State, name: Str) -> Text {
   "VOICE: Guidance has ended."
 }
 
+// Whether the driver has just turned onto a shortest believed route, and is driving it if it's dry.
+// They only stay parked if they've arrived, or if the voice believes in no route.
+spec fn is_obeying(driver: Driver, to: Place, state: State) -> Bool {
+  match driver.activity {
+    :busy(:driving(leg), until) => state.voice.begins_shortest_route(
+      leg, driver.place, to, state.now,
+    )
+      and state.terrain.is_dry(leg.stretch)
+      and until == state.now + leg.stretch.km
+      and driver.destination == to
+    :at_edge(leg) => state.voice.begins_shortest_route(leg, driver.place, to, state.now)
+      and not state.terrain.is_dry(leg.stretch)
+      and driver.destination == to
+    :parked => driver.place == to or state.voice.has_no_route(driver.place, to, state.now)
+    :busy(_, _) => false
+  }
+}
+
 // The voice plans afresh at each place, so new evidence can change a journey partway.
 fn obey_voice(state: State, edit driver: Driver, to: Place) -> Text {
+  proved require driver.activity is :parked and driver.destination == to
+  claim is_obeying(driver, to, state)
+  claim driver
+    == Driver { ..old driver, activity: driver.activity, destination: driver.destination }
+
   route = state.voice.route(driver.place, to, state.now) else return speech.no_route(to)
   leg = route.legs.first() else {
     driver.destination = none
@@ -154,7 +189,7 @@ pub fn report(edit state: State, name: Str, to: Place, is_open: Bool) -> Text {
 
   stretch = way_out(free_driver(state, name).place, to).stretch
   state.voice.hear(:driver(name), stretch, is_open, state.now)
-  prove lessons.explain([:report(name, stretch, is_open)], old state.voice, state.voice, state.now)
+  proof state.heard_one_report(old state, name, stretch, is_open)
   speech.acknowledge(state.voice, stretch, is_open, state.now)
 }
 
@@ -233,6 +268,18 @@ fn finish(edit state: State, name: Str, task: Task) {
     news: state.news,
     drivers: state.drivers,
   })
+
+  // A driver who arrives under guidance takes the next leg by all that the voice now knows.
+  claim if task is :driving(leg) | :fording(leg) {
+    (old state).drivers.row(name) is some(was)
+      and state.drivers.row(name) is some(driver)
+      and driver.place == leg.to()
+      and if was.destination is some(to) {
+        is_obeying(driver, to, state)
+      } else {
+        driver.activity is :parked
+      }
+  }
 
   var driver = state.driver(name)
   driver.activity = :parked

@@ -1,6 +1,7 @@
 // What the voice says. Like the voice itself, this is never given the terrain.
 import ./atlas { Leg, Place, Stretch }
 import ./evidence { Finding, Minute }
+import ./routes
 import ./voice { Testimony, Voice }
 
 // The rest are summed up on one line.
@@ -78,8 +79,35 @@ pub fn instruction(leg: Leg) -> Text {
 
 pub fn no_route(to: Place) -> Text { "VOICE: I know of no way to {to.title} from here." }
 
+// Whether the text names each stop of these legs in order, and then their length.
+spec fn spells_out(text: [u8], from: Place, legs: [Leg]) -> Bool {
+  stops = [from.name] + legs.map(leg => leg.to().name)
+  text == "VOICE: " + stops.join(" > ") + ", " + signed_decimal(routes.length(legs)) + " km."
+}
+
+// Whether the text gives a shortest believed route, or says that there's none when there's none.
+pub spec fn are_right_directions(
+  text: [u8],
+  voice: Voice,
+  from: Place,
+  to: Place,
+  now: Minute,
+) -> Bool {
+  if voice.has_no_route(from, to, now) {
+    return text == "VOICE: I know of no way to " + to.title + " from here."
+  }
+
+  any legs: List<Leg> {
+    voice.is_shortest_route(legs, from, to, now) and spells_out(text, from, legs)
+  }
+}
+
 pub fn directions(voice: Voice, from: Place, to: Place, now: Minute) -> Text {
+  claim are_right_directions(result, voice, from, to, now)
+
   route = voice.route(from, to, now) else return no_route(to)
   stops = [from.name] + route.legs.map(leg => leg.to().name)
-  "VOICE: {stops.join(" > ")}, {route.km} km."
+  text = "VOICE: {stops.join(" > ")}, {route.km} km."
+  prove spells_out(text, from, route.legs)
+  text
 }

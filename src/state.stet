@@ -65,6 +65,20 @@ pub spec fn State.has_one_report_since(self, before: State) -> Bool {
   }
 }
 
+pub proof fn State.heard_one_report(
+  self,
+  before: State,
+  name: Text,
+  stretch: Stretch,
+  is_open: Bool,
+) {
+  require before.drivers.row(name) is some(driver)
+    and driver.activity is not :busy(_, _)
+    and (stretch.a == driver.place or stretch.b == driver.place)
+  require lessons.explain([:report(name, stretch, is_open)], before.voice, @voice, @now)
+  claim @has_one_report_since(before)
+}
+
 pub spec fn State.has_one_complaint_since(self, before: State) -> Bool {
   any motorist in before.motorists {
     lessons.explain(lessons.of_rescue(motorist, @now), before.voice, @voice, @now)

@@ -59,7 +59,34 @@ pub fn advance(edit state: State, edit rng: Rng) {
   }
 }
 
+// Whether the motorist has just turned onto a shortest believed route, and is in the lake unless
+// it's dry. They only rest if they've arrived, or if the voice believes in no route.
+spec fn is_obeying(motorist: Motorist, state: State) -> Bool {
+  (from, to) = (motorist.place, motorist.destination)
+  match motorist.progress {
+    :driving(leg, until) => state.voice.begins_shortest_route(leg, from, to, state.now)
+      and state.terrain.is_dry(leg.stretch)
+      and until == state.now + leg.stretch.km
+    :stranded(leg, since) => state.voice.begins_shortest_route(leg, from, to, state.now)
+      and not state.terrain.is_dry(leg.stretch)
+      and since == state.now
+    :resting(_) => from == to or state.voice.has_no_route(from, to, state.now)
+  }
+}
+
 fn move(edit state: State, edit motorist: Motorist, edit rng: Rng) {
+  // A motorist never sets off except where the voice sends them.
+  claim match old motorist.progress {
+    :resting(until) if until <= state.now =>
+      motorist.place == old motorist.place and is_obeying(motorist, state)
+    :driving(leg, until) if until <= state.now => motorist.place == leg.to()
+      and motorist.destination == old motorist.destination
+      and is_obeying(motorist, state)
+    :stranded(_, since) if state.now >= since + 60 =>
+      motorist.place == old motorist.place and motorist.progress is :resting(_)
+    else => motorist == old motorist
+  }
+
   claim lessons.explain(
     lessons.of_motorist(old motorist, state.now),
     old state.voice,

@@ -279,6 +279,34 @@ pub spec fn Voice.is_believed_route(
   routes.connects(legs, from, to) and every leg in legs { @balance(leg.stretch, now) > 0 }
 }
 
+pub spec fn Voice.is_shortest_route(
+  self,
+  legs: [atlas.Leg],
+  from: Place,
+  to: Place,
+  now: Minute,
+) -> Bool {
+  @is_believed_route(legs, from, to, now) and every other: List<atlas.Leg> {
+    if @is_believed_route(other, from, to, now) { routes.length(legs) <= routes.length(other) }
+  }
+}
+
+pub spec fn Voice.has_no_route(self, from: Place, to: Place, now: Minute) -> Bool {
+  every legs: List<atlas.Leg> { not @is_believed_route(legs, from, to, now) }
+}
+
+pub spec fn Voice.begins_shortest_route(
+  self,
+  leg: atlas.Leg,
+  from: Place,
+  to: Place,
+  now: Minute,
+) -> Bool {
+  any legs: List<atlas.Leg> {
+    legs.first() == leg and @is_shortest_route(legs, from, to, now)
+  }
+}
+
 pub fn Voice.route(self, from: Place, to: Place, now: Minute) -> Route? uses nothing {
   claim if result is some(route) {
     @is_believed_route(route.legs, from, to, now) and route.km == routes.length(route.legs)
@@ -288,6 +316,17 @@ pub fn Voice.route(self, from: Place, to: Place, now: Minute) -> Route? uses not
     if @is_believed_route(other, from, to, now) {
       result is some(route) and route.km <= routes.length(other)
     }
+  }
+
+  // This is the same, in the terms that its callers use.
+  claim match result {
+    some(route) => @is_shortest_route(route.legs, from, to, now)
+      and if route.legs.first() is some(leg) {
+        @begins_shortest_route(leg, from, to, now)
+      } else {
+        from == to
+      }
+    none => @has_no_route(from, to, now)
   }
 
   routes.shortest(atlas.legs_of(@believed_roads(now)), from, to)
