@@ -3,6 +3,7 @@ import random { Rng }
 import tasks
 import server/rules
 import ./atlas { Stretch }
+import ./drivers
 import ./driving
 import ./lessons
 import ./speech
@@ -18,6 +19,11 @@ pub fn tick(edit state: State, edit rng: Rng) {
     state.voice,
     state.now,
   )
+
+  // Nobody's cash moves, except for a parcel that has just reached its address.
+  claim every name: Text {
+    drivers.is_settled((old state.drivers).row(name), state.drivers.row(name), state.now)
+  }
 
   state.now += 1
   spec of_drivers = lessons.of_drivers(state.drivers.entries(), state.now)

@@ -23,7 +23,9 @@ pub data Driver {
 pub fn Driver.deliver(edit self, now: Minute) -> Size? {
   // A parcel is paid for at its own address, and is then gone, so it can't be paid for again.
   claim if old @parcel is some(parcel) and parcel.to == old @place {
-    result is some(paid) and paid >= parcel.pay and @cash == old @cash + paid and @parcel is none
+    result == parcel.payment(now)
+      and @cash == old @cash + parcel.payment(now)
+      and self == Driver { ..old self, cash: @cash, parcel: none }
   } else {
     result is none and self == old self
   }
@@ -34,6 +36,27 @@ pub fn Driver.deliver(edit self, now: Minute) -> Size? {
   @cash += paid
   @parcel = none
   paid
+}
+
+// Whether ending this task has paid the driver just what it should: a parcel's price if it brought
+// them to its address, and otherwise nothing.
+pub spec fn Driver.is_paid_for(self, task: Task, was: Driver, now: Minute) -> Bool {
+  if task is :driving(leg) | :fording(leg)
+      and was.parcel is some(parcel)
+      and parcel.to == leg.to() {
+    @place == parcel.to and @cash == was.cash + parcel.payment(now) and @parcel is none
+  } else {
+    @cash == was.cash and @parcel == was.parcel
+  }
+}
+
+// Whether a minute has left the driver alone, or has ended their task and paid them for it.
+pub spec fn is_settled(before: Driver?, after: Driver?, now: Minute) -> Bool {
+  if before is some(was) and was.activity is :busy(task, until) and until <= now {
+    after is some(driver) and driver.is_paid_for(task, was, now)
+  } else {
+    after == before
+  }
 }
 
 pub fn Task.description(self) -> Text {

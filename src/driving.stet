@@ -208,6 +208,10 @@ pub fn advance(edit state: State) {
     drivers: state.drivers,
   })
 
+  claim every name: Text {
+    drivers.is_settled((old state.drivers).row(name), state.drivers.row(name), state.now)
+  }
+
   due = due_tasks(state)
   for done, (name, task) in due {
     invariant identical(state, State {
@@ -224,6 +228,15 @@ pub fn advance(edit state: State) {
       state.now,
     )
 
+    invariant every other: Text {
+      if due[..done].any(one => one.0 == other) {
+        drivers.is_settled((old state.drivers).row(other), state.drivers.row(other), state.now)
+      } else {
+        state.drivers.row(other) == (old state.drivers).row(other)
+      }
+    }
+
+    prove not due[..done].any(one => one.0 == name)
     spec between = state.voice
     finish(edit state, name, task)
     proof lessons.one_after_another(
@@ -237,8 +250,21 @@ pub fn advance(edit state: State) {
   }
 }
 
+spec fn due_task(state: State, name: Text) -> Task? {
+  if state.drivers.row(name)?.activity is some(:busy(task, until)) and until <= state.now {
+    task
+  } else {
+    none
+  }
+}
+
 fn due_tasks(state: State) -> List<(Text, Task)> {
   claim lessons.of_tasks(result) == lessons.of_drivers(state.drivers.entries(), state.now)
+  claim result.all_distinct(one => one.0)
+  claim every (name, task) in result { due_task(state, name) == task }
+  claim every name: Text {
+    due_task(state, name) is none or result.any(one => one.0 == name)
+  }
 
   var due = List<(Text, Task)>()
   spec rows = state.drivers.entries()
@@ -247,6 +273,14 @@ fn due_tasks(state: State) -> List<(Text, Task)> {
     invariant 0 <= seen and seen + _rest.rows_left().size() == rows.size
     invariant every i in 0..rows.size { _rest.rows_left().has(rows[i].0) == (i >= seen) }
     invariant lessons.of_tasks(due) == lessons.of_drivers(rows[..seen], state.now)
+    invariant due.all_distinct(one => one.0)
+    invariant every (name, task) in due {
+      due_task(state, name) == task and not _rest.rows_left().has(name)
+    }
+
+    invariant every name: Text {
+      due_task(state, name) is none or _rest.rows_left().has(name) or due.any(one => one.0 == name)
+    }
 
     prove rows.any(other => other.0 == row.key())
     prove row.key() >= rows[seen].0
@@ -268,6 +302,11 @@ fn finish(edit state: State, name: Str, task: Task) {
     news: state.news,
     drivers: state.drivers,
   })
+
+  claim state.drivers.differs_only_at(old state.drivers, name)
+  claim (old state).drivers.row(name) is some(was)
+    and state.drivers.row(name) is some(driver)
+    and driver.is_paid_for(task, was, state.now)
 
   // A driver who arrives under guidance takes the next leg by all that the voice now knows.
   claim if task is :driving(leg) | :fording(leg) {

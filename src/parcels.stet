@@ -42,6 +42,8 @@ pub fn offer(from: Place, now: Minute, edit rng: Rng) -> Parcel {
 }
 
 pub fn Parcel.payment(self, now: Minute) -> Size {
+  claim result == if now > @tip_until { @pay } else { @pay + 20 }
+
   @pay + if now <= @tip_until { tip } else { 0 }
 }
 
