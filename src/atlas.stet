@@ -77,6 +77,8 @@ pub fn legs_of(stretches: [Stretch]) -> List<Leg> {
 }
 
 pub fn legs_from(place: Place) -> List<Leg> {
+  claim every leg: Leg { result.has(leg) == (leg.from() == place) }
+
   legs_of(Stretch.all).filter(leg => leg.from() == place)
 }
 

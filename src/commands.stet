@@ -128,6 +128,24 @@ pub fn perform(edit state: State, name: Str, action: Action, seed: Int) -> Text 
   // The voice only hears what the player reports, or the complaint of a motorist whom they tow.
   claim if succeeds { explains(action, name, old state, state.voice) }
 
+  // It touches nobody else's van or cash, and only a tow or the truck moves the player's own.
+  claim if succeeds {
+    state.drivers.differs_only_at(old state.drivers, name)
+      or identical(state.drivers, old state.drivers)
+  }
+
+  claim if succeeds {
+    (old state).drivers.row(name) is some(was)
+      and state.drivers.row(name) is some(driver)
+      and driver.place == was.place
+      and (driver.parcel == was.parcel or (action is :job and was.parcel is none))
+      and driver.cash == match action {
+        :tow => was.cash + 25
+        :ford(_) => max(was.cash - 15, 0)
+        else => was.cash
+      }
+  }
+
   var rng = random.new(seed)
   match action {
     :drive(to) => driving.drive(edit state, name, to)

@@ -1,7 +1,7 @@
 // Players' journeys. Each one is settled against the real terrain, and the voice is only told how
 // it ended.
 import random { Rng }
-import ./atlas { Leg, Place }
+import ./atlas { Leg, Place, Stretch }
 import ./drivers { Driver, Task }
 import ./lessons
 import ./parcels
@@ -128,8 +128,23 @@ fn set_off(state: State, edit driver: Driver, leg: Leg) -> Text {
   "You set off for {leg.to().title} ({leg.stretch.km} min)."
 }
 
+spec fn has_no_dry_way_out(state: State, place: Place) -> Bool {
+  every stretch: Stretch {
+    if stretch.a == place or stretch.b == place { not state.terrain.is_dry(stretch) }
+  }
+}
+
 // With no place given, this crosses the water that the driver stopped at, and guidance carries on.
 pub fn ford(edit state: State, name: Str, place: Place?) -> Text {
+  claim if succeeds {
+    (old state).drivers.row(name) is some(was)
+      and state.drivers.row(name) is some(driver)
+      and driver.activity is :busy(:fording(leg), _)
+      and not state.terrain.is_dry(leg.stretch)
+      and driver.cash == max(was.cash - 15, 0)
+      and (was.cash >= 15 or has_no_dry_way_out(state, was.place))
+  }
+
   var driver = free_driver(state, name)
   leg = match (place, driver.activity) {
     (some(to), _) => way_out(driver.place, to)

@@ -59,3 +59,20 @@ test "there's work at every place" (from: Place, seed: Int) {
   expect parcel.payment(parcel.tip_until) == parcel.pay + 20
   expect parcel.payment(parcel.tip_until + 1) == parcel.pay
 }
+
+test "pay and the tip's deadline go by the distance straight across the water" {
+  var rng = random.new(1), offers = Set<(Place, Int, Int)>()
+  for _ in 0..100 {
+    parcel = offer(:village, 100, edit rng)
+    offers.add((parcel.to, parcel.pay, parcel.tip_until))
+  }
+
+  expected: List<(Place, Int, Int)> = [
+    (:dam, 37, 121),
+    (:mill, 40, 123),
+    (:quarry, 40, 123),
+    (:tower, 40, 123),
+    (:chapel, 43, 124),
+  ]
+  expect offers == Set.of(expected)
+}

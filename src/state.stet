@@ -40,6 +40,9 @@ pub State is saved_state.Stored {
         or identical(after.voice, before.voice)
         or after.has_one_report_since(before)
         or after.has_one_complaint_since(before)
+
+      // Money only moves for a parcel, a tow or the truck, and by just the right amount.
+      proved require every name: Text { after.is_fair_to(name, before) }
     }
   }
 }
@@ -83,6 +86,29 @@ pub spec fn State.has_one_complaint_since(self, before: State) -> Bool {
   any motorist in before.motorists {
     lessons.explain(lessons.of_rescue(motorist, @now), before.voice, @voice, @now)
   }
+}
+
+pub spec fn State.stranded_count(self) -> Int {
+  @motorists.count(motorist => motorist.progress is :stranded(_, _))
+}
+
+// Whether what has become of this driver's cash and parcel is accounted for.
+spec fn State.is_fair_to(self, name: Text, before: State) -> Bool {
+  driver = @drivers.row(name) else return before.drivers.row(name) is none
+  was = before.drivers.row(name) else return driver.cash == 30 and driver.parcel is none
+  if was.parcel is some(parcel) and driver.parcel != parcel {
+    return driver.parcel is none
+      and driver.place == parcel.to
+      and driver.cash == was.cash + parcel.payment(@now)
+  }
+
+  has_towed = driver.cash == was.cash + 25
+    and @stranded_count() == before.stranded_count() - 1
+    and @drivers.differs_only_at(before.drivers, name)
+  has_hired_truck = driver.cash == max(was.cash - 15, 0)
+    and was.activity is not :busy(_, _)
+    and driver.activity is :busy(:fording(_), _)
+  driver.cash == was.cash or has_towed or has_hired_truck
 }
 
 pub fn State.sign_up(edit self, name: Name, key: Str) {

@@ -23,10 +23,6 @@ pub spec fn next_in_line(motorists: [Motorist], place: Place) -> Motorist? {
   })
 }
 
-spec fn stranded_count(state: State) -> Int {
-  state.motorists.count(motorist => motorist.progress is :stranded(_, _))
-}
-
 spec fn cash_of(state: State, name: Str) -> Int { state.drivers.row(name)?.cash else 0 }
 
 // The motorist is out and the fee is paid as soon as the tow begins, so no rival can take the job.
@@ -35,7 +31,14 @@ pub fn tow(edit state: State, name: Str) -> Text {
   claim if succeeds {
     cash_of(state, name) == cash_of(old state, name) + 25
       and state.drivers.differs_only_at(old state.drivers, name)
-      and stranded_count(state) == stranded_count(old state) - 1
+      and state.stranded_count() == (old state).stranded_count() - 1
+  }
+
+  // It's only refused if the driver is busy, or has nobody within reach.
+  claim if (old state).drivers.row(name) is some(driver) {
+    succeeds
+      == (driver.activity is not :busy(_, _)
+        and next_in_line(old state.motorists, driver.place) is not none)
   }
 
   claim if succeeds { state.has_one_complaint_since(old state) }
