@@ -198,3 +198,108 @@ test "when two drivers race for the only motorist, one is paid" {
     expect replies.count(reply => reply.contains("Nobody needs a tow")) == 1
   })
 }
+
+// ## Money and crashes
+
+// A simulation can take a real minute to get over a fault. No minute of this game ends meanwhile.
+const slow_minute = 3m
+
+fn with_slow_server(scenario: fn()) {
+  scenarios.run(main, settings: ["--listen", "127.0.0.1:8090", "--minute", "3m"], scenario)
+}
+
+fn cash_of(name: Str, connection: Str) -> Int {
+  scores = send(connection, "scores")
+  line =
+    scores.lines().first_where(each => each.contains(". {name} ")) else panic("no score: {scores}")
+  line.cut('$').1?.cut(' ').0.to_int() else panic("no cash: {line}")
+}
+
+// Sets off for a neighboring place, and returns once there's just a minute to go.
+fn approach(name: Str, place: Str) {
+  expect send(name, "drive {place}").contains("You set off")
+  while not send(name, "look").contains("with 1 min to go") { wait(slow_minute) }
+}
+
+// Returns whether the action was saved, having checked that against its reply, and that a further
+// power failure can't undo it.
+fn was_saved(reply: Str, confirmation: Str, login: Str, cash_if_saved: Int) -> Bool {
+  // If the connection broke before the reply, the change may still be on its way to the disk.
+  if not reply.contains(confirmation) { wait(10s) }
+  expect send("again", login).contains("Welcome back")
+  cash = cash_of("ann", "again")
+  expect cash == cash_if_saved or cash == 30
+  expect if reply.contains(confirmation) { cash == cash_if_saved } else { true }
+  expect if reply.contains("nothing happened") { cash == 30 } else { true }
+
+  power_loss()
+  start([])
+  expect send("later", login).contains("Welcome back")
+  expect cash_of("ann", "later") == cash
+  cash == cash_if_saved
+}
+
+test "whatever fails, a tow's fee and its rescue are saved together, and kept once confirmed" {
+  with_slow_server(() => {
+    login = sign_up("ann")
+    approach("ann", "island")
+    while not send("ann", "look").contains("In the water nearby") { wait(slow_minute) }
+    in_lake = send("ann", "stranded").count(" min\n")
+
+    reply = simulate(() => send("ann", "tow"))
+
+    is_paid = was_saved(reply, "You hook up", login, 55)
+    expect send("later", "stranded").count(" min\n") == if is_paid { in_lake - 1 } else { in_lake }
+    expect send("later", "look").contains("working the winch") == is_paid
+  })
+}
+
+test "whatever fails, the truck is paid for just if it crosses, and it does once confirmed" {
+  with_slow_server(() => {
+    login = sign_up("ann")
+    approach("ann", "island")
+    wait(slow_minute)
+
+    reply = simulate(() => send("ann", "ford orchard"))
+
+    has_paid = was_saved(reply, "You hire", login, 15)
+    wait(slow_minute * 7)
+    expect send("later", "look")
+      .contains(if has_paid { "at the Orchard." } else { "at the Island." })
+    expect send("later", "why island orchard").contains("ann drove it") == has_paid
+    expect cash_of("ann", "later") == if has_paid { 15 } else { 30 }
+  })
+}
+
+// The roads from the Village that are dry at first, and what a prompt delivery there pays.
+table errand(address: Str) -> (Str, Int) {
+  "Dam"    => ("boatyard dam", 57)
+  "Quarry" => ("boatyard dam quarry", 60)
+  "Mill"   => ("pub mill", 60)
+  "Chapel" => ("pub mill chapel", 63)
+  else     => ("pub mill chapel tower", 60)
+}
+
+test "whatever fails, a parcel is paid for once, and stays paid once that's announced" {
+  with_slow_server(() => {
+    login = sign_up("ann")
+    job = send("ann", "job")
+    (way, pay) = errand(job.cut_text(" for the ").1?.cut(' ').0 else panic("no job: {job}"))
+    for i, place in way.words().list() {
+      if i > 0 { wait(slow_minute) }
+      approach("ann", place)
+    }
+
+    news = simulate(() => {
+      wait(slow_minute)
+      receive("ann")
+    })
+
+    is_paid = was_saved(news, "Delivered!", login, 30 + pay)
+    expect send("later", "look").contains("with 1 min to go") == not is_paid
+    wait(slow_minute * 3)
+    expect receive("later").count("Delivered!") == if is_paid { 0 } else { 1 }
+    expect cash_of("ann", "later") == 30 + pay
+    expect not send("later", "look").contains("You're carrying")
+  })
+}
