@@ -9,5 +9,8 @@ limits src/main.stet
   // The voice, its evidence and its planner can't call on the real terrain.
   only src/state, src/clock, src/driving, src/traffic, src/views may use src/terrain.stet
 
+  // A key's hash is private, so only signing in can depend on it.
+  only src/talk may use src/accounts.Accounts.accepts
+
   // Every change has to prove the rules in src/state.stet.
   nobody may use saved_state.Tx.skip_proof

@@ -17,13 +17,20 @@ pub Accounts is store.Tables
 
 pub fn Accounts.new() -> Accounts { Accounts {} }
 
+pub spec fn Accounts.key_hash_of(self, name: Text) -> [u8; 32]? { @rows.row(name)?.key_hash }
+
 pub fn Accounts.open(edit self, name: Name, key: Str) {
+  claim succeeds == ((old self).key_hash_of(name) is none and (old @rows).size() < 10_000)
+  claim if succeeds { @key_hash_of(name) == sha256.sha256(key) }
+
   if @rows.has(name) { fail refuse("That name is taken.") }
   if @rows.size() >= max_accounts { fail refuse("The valley has no room for another driver.") }
   @rows.insert(name, Account { key_hash: sha256.sha256(key) })
 }
 
 pub fn Accounts.accepts(self, name: Name, key: Str) -> Bool {
+  claim result == (@key_hash_of(name) == sha256.sha256(key))
+
   account = @rows.get(name) else return false
   sha256.constant_time_eq(account.key_hash, sha256.sha256(key))
 }

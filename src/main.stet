@@ -8,8 +8,12 @@ import tasks
 import server/listener
 import server/saved_state
 import ./clock
+import ./commands
 import ./state { database }
 import ./talk
+
+// Players' actions have no way in but a connection, whose claim says that it has signed in.
+claim never uses commands.perform except [talk.handle_connection]
 
 type MinuteLength = Duration where it >= 10ms, "has to be at least 10ms"
 

@@ -38,6 +38,39 @@ test "a name is only opened by its own key, even after a power failure" {
   })
 }
 
+test "a key is shown to its owner alone, and is never saved or logged" {
+  with_server(() => {
+    since = scenarios.checkpoint()
+    login = sign_up("annabel")
+    key = login.cut_last(' ').1 else panic("no key")
+    _ = send("twin", login)
+    for line in ["report farm closed", "job", login] { _ = send("annabel", line) }
+
+    var shown = send("bo", "new annabel") + send("bo", "new bo")
+    for line in ["scores", "look", "why farm", "route farm", "map", "stranded", "tow", "help"] {
+      shown += send("bo", line)
+    }
+
+    wait(5s)
+    shown += receive("bo")
+      + send("guess", "login annabel {key[1..]}")
+      + send("mix-up", "login bo {key}")
+    expect shown.contains("annabel") and not shown.contains(key[1..])
+    expect scenarios.count_writes_containing("annabel") > 0
+    expect scenarios.count_writes_containing(key) == 0 and since.places_reached(key[1..]) == []
+  })
+}
+
+test "a wrong key gets the same reply for any name, and the commands after it aren't run" {
+  with_server(() => {
+    login = sign_up("ann")
+    attempts: List<Text> = ["{login}0", login[..login.size - 1], login.replace(" ann ", " nobody ")]
+    replies = attempts.map(line => send(line, "{line}\nreport farm closed"))
+    expect replies.all(reply => reply == replies[0] and reply.ends_with("don't match. Goodbye.\n"))
+    expect not send("ann", "why farm").contains("reported")
+  })
+}
+
 test "a name has one spelling, and can't pass for anything else" {
   with_server(() => {
     _ = sign_up("ann")

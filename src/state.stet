@@ -43,6 +43,12 @@ pub State is saved_state.Stored {
 
       // Money only moves for a parcel, a tow or the truck, and by just the right amount.
       proved require every name: Text { after.is_fair_to(name, before) }
+
+      // A name's key is never replaced or dropped, so nobody else can take the name over.
+      proved require every name: Text {
+        before.accounts.key_hash_of(name) is none
+          or after.accounts.key_hash_of(name) == before.accounts.key_hash_of(name)
+      }
     }
   }
 }

@@ -6,7 +6,7 @@ import server/auth_throttle
 import server/listener
 import server/rate
 import server/rules
-import ./accounts { Name }
+import ./accounts { Accounts, Name }
 import ./commands
 import ./refusal { Refusal, refuse }
 import ./state { database, State }
@@ -28,6 +28,12 @@ const greeting = """
   """
 
 pub fn handle_connection(edit connection: listener.Connection) {
+  // A connection only acts under a name whose key it has shown, or that it has just signed up for.
+  claim before commands.perform(_, name, _, _) {
+    (any Accounts.accepts(_, shown, _) returned true { shown == name })
+      or any open_account(_, _) returned opened { opened.0 == name }
+  }
+
   connection.send("{greeting}\n")
   name = sign_in(edit connection) else return
   connection.idle_timeout = 1h  // A player may just be watching.
@@ -120,6 +126,10 @@ fn sign_up(edit connection: listener.Connection, word: Str) -> Name? {
 
 // Returns the new name and its key.
 fn open_account(word: Str, source: u64) -> (Name, Text) {
+  claim if succeeds {
+    any State.sign_up(_, name, key) returned _ { name == result.0 and key == result.1 }
+  }
+
   name = Name.of(word) else fail refuse("A name is 2 to 16 letters or digits.")
   if not rate.spend(sign_ups, "{source}", 1) {
     fail refuse("Too many sign-ups from your address. Try again later.")
