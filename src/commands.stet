@@ -94,6 +94,14 @@ pub fn answer(state: State, name: Str, query: Query) -> Text {
     succeeds and speech.are_right_directions(result, state.voice, driver.place, to, state.now)
   }
 
+  claim if query is :why(from, to) and state.drivers.row(name) is some(driver) {
+    if atlas.leg_between(from else driver.place, to) is some(leg) {
+      succeeds and result == speech.why(state.voice, leg.stretch, state.now)
+    } else {
+      fails
+    }
+  }
+
   match query {
     :help => help
     :look => views.look(state, name)

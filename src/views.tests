@@ -23,3 +23,13 @@ test "the richest driver comes first" {
     "  2. ann                  $15  trust 50: 0 borne out, 0 contradicted",
   ]
 }
+
+test "the map shows what the voice believes, and not where the water is" {
+  var state = world_at(:pub, each(0, 100))
+  surveyed = atlas.Stretch.all.filter(stretch => stretch.survey_name is not none)
+  expect play(edit state, "ann", "map") == chart.draw(surveyed, [], :pub)
+
+  for line in ["report chapel open", "report mill closed"] { _ = play(edit state, "bo", line) }
+  believed = surveyed.filter(stretch => stretch != :pub_mill) + [:chapel_pub]
+  expect play(edit state, "ann", "map") == chart.draw(believed, [], :pub)
+}

@@ -241,6 +241,14 @@ pub fn Voice.case_for(self, stretch: Stretch, now: Minute) -> Case {
   claim result.testimony.all_distinct(one => one.witness)
   claim every one in result.testimony { one.weight.abs() <= @trust(one.witness) }
 
+  // Each report on file is there with its own weight, and nothing else is.
+  claim result.survey == survey_vote(stretch)
+  claim result.testimony.size == @dossier(stretch).reports.size
+  claim every one in result.testimony {
+    @dossier(stretch).reports.get(one.witness) == one.report
+      and one.weight == @vote(one.witness, one.report, now)
+  }
+
   testimony = @dossier(stretch).reports.entry_list().map(entry => {
     weight = evidence.weight(@trust(entry.key), entry.value.at, now)
     Testimony {
