@@ -91,7 +91,9 @@ fn parse_place(word: Str) -> Place {
 
 pub fn answer(state: State, name: Str, query: Query) -> Text {
   claim if query is :route(to) and state.drivers.row(name) is some(driver) {
-    succeeds and speech.are_right_directions(result, state.voice, driver.place, to, state.now)
+    succeeds
+      and result == speech.directions(state.voice, driver.place, to, state.now)
+      and speech.are_right_directions(result, state.voice, driver.place, to, state.now)
   }
 
   claim if query is :why(from, to) and state.drivers.row(name) is some(driver) {

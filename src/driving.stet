@@ -87,13 +87,11 @@ pub fn stop(edit state: State, name: Str) -> Text {
 // They only stay parked if they've arrived, or if the voice believes in no route.
 spec fn is_obeying(driver: Driver, to: Place, state: State) -> Bool {
   match driver.activity {
-    :busy(:driving(leg), until) => state.voice.begins_shortest_route(
-      leg, driver.place, to, state.now,
-    )
+    :busy(:driving(leg), until) => state.voice.points_along(leg, driver.place, to, state.now)
       and state.terrain.is_dry(leg.stretch)
       and until == state.now + leg.stretch.km
       and driver.destination == to
-    :at_edge(leg) => state.voice.begins_shortest_route(leg, driver.place, to, state.now)
+    :at_edge(leg) => state.voice.points_along(leg, driver.place, to, state.now)
       and not state.terrain.is_dry(leg.stretch)
       and driver.destination == to
     :parked => driver.place == to or state.voice.has_no_route(driver.place, to, state.now)

@@ -64,10 +64,10 @@ pub fn advance(edit state: State, edit rng: Rng) {
 spec fn is_obeying(motorist: Motorist, state: State) -> Bool {
   (from, to) = (motorist.place, motorist.destination)
   match motorist.progress {
-    :driving(leg, until) => state.voice.begins_shortest_route(leg, from, to, state.now)
+    :driving(leg, until) => state.voice.points_along(leg, from, to, state.now)
       and state.terrain.is_dry(leg.stretch)
       and until == state.now + leg.stretch.km
-    :stranded(leg, since) => state.voice.begins_shortest_route(leg, from, to, state.now)
+    :stranded(leg, since) => state.voice.points_along(leg, from, to, state.now)
       and not state.terrain.is_dry(leg.stretch)
       and since == state.now
     :resting(_) => from == to or state.voice.has_no_route(from, to, state.now)

@@ -303,7 +303,7 @@ pub spec fn Voice.has_no_route(self, from: Place, to: Place, now: Minute) -> Boo
   every legs: List<atlas.Leg> { not @is_believed_route(legs, from, to, now) }
 }
 
-pub spec fn Voice.begins_shortest_route(
+spec fn Voice.begins_shortest_route(
   self,
   leg: atlas.Leg,
   from: Place,
@@ -338,4 +338,9 @@ pub fn Voice.route(self, from: Place, to: Place, now: Minute) -> Route? uses not
   }
 
   routes.shortest(atlas.legs_of(@believed_roads(now)), from, to)
+}
+
+// Whether this is the leg that the voice itself picks, so the terrain can't even settle a tie.
+pub spec fn Voice.points_along(self, leg: atlas.Leg, from: Place, to: Place, now: Minute) -> Bool {
+  @begins_shortest_route(leg, from, to, now) and @route(from, to, now)?.legs.first() == leg
 }
