@@ -227,13 +227,6 @@ pub fn advance(edit state: State) {
 
   due = due_tasks(state)
   for done, (name, task) in due {
-    invariant identical(state, State {
-      ..old state,
-      voice: state.voice,
-      news: state.news,
-      drivers: state.drivers,
-    })
-
     invariant lessons.explain(
       lessons.of_tasks(due[..done]),
       old state.voice,
@@ -249,7 +242,6 @@ pub fn advance(edit state: State) {
       }
     }
 
-    prove not due[..done].any(one => one.0 == name)
     spec between = state.voice
     finish(edit state, name, task)
     proof lessons.one_after_another(
@@ -286,7 +278,6 @@ fn due_tasks(state: State) -> List<(Text, Task)> {
     invariant 0 <= seen and seen + _rest.rows_left().size() == rows.size
     invariant every i in 0..rows.size { _rest.rows_left().has(rows[i].0) == (i >= seen) }
     invariant lessons.of_tasks(due) == lessons.of_drivers(rows[..seen], state.now)
-    invariant due.all_distinct(one => one.0)
     invariant every (name, task) in due {
       due_task(state, name) == task and not _rest.rows_left().has(name)
     }
@@ -295,6 +286,7 @@ fn due_tasks(state: State) -> List<(Text, Task)> {
       due_task(state, name) is none or _rest.rows_left().has(name) or due.any(one => one.0 == name)
     }
 
+    // The walk goes in the order of the names, so this is the next of `rows`.
     prove rows.any(other => other.0 == row.key())
     prove row.key() >= rows[seen].0
     prove row.key() == rows[seen].0

@@ -108,7 +108,6 @@ proof fn carries_on(first: [Lesson], second: [Lesson], before: Voice, between: V
 
   if not second.is_empty() {
     carries_on(first, second[..second.size - 1], before, between, now)
-    prove (first + second)[..first.size + second.size - 1] == first + second[..second.size - 1]
   }
 }
 

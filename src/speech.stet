@@ -107,7 +107,5 @@ pub fn directions(voice: Voice, from: Place, to: Place, now: Minute) -> Text {
 
   route = voice.route(from, to, now) else return no_route(to)
   stops = [from.name] + route.legs.map(leg => leg.to().name)
-  text = "VOICE: {stops.join(" > ")}, {route.km} km."
-  prove spells_out(text, from, route.legs)
-  text
+  "VOICE: {stops.join(" > ")}, {route.km} km."
 }

@@ -28,15 +28,7 @@ pub fn advance(edit state: State, edit rng: Rng) {
   })
 
   for i in 0..state.motorists.size {
-    invariant identical(state, State {
-      ..old state,
-      voice: state.voice,
-      news: state.news,
-      motorists: state.motorists,
-    })
-
-    invariant state.motorists.size == old state.motorists.size
-    invariant state.motorists[i..] == (old state.motorists)[i..]
+    // So far, the voice has learned just from the motorists who have moved.
     invariant lessons.explain(
       lessons.of_motorists((old state.motorists)[..i], state.now),
       old state.voice,

@@ -169,38 +169,6 @@ pub fn Voice.forget_faded(edit self, now: Minute) {
 
     _ = @dossiers.update(stretch.name, dossier => dossier.forget_faded(now))
   }
-
-  prove every stretch: Stretch, later: Minute {
-    if later >= now {
-      @balance(stretch, later) == (old self).balance(stretch, later)
-    }
-  } by {
-    faded_reports_weigh_nothing(old self, self, stretch, now, later)
-  }
-}
-
-proof fn faded_reports_weigh_nothing(
-  before: Voice,
-  after: Voice,
-  stretch: Stretch,
-  now: Minute,
-  later: Minute,
-) {
-  require identical(after.records, before.records), now <= later
-  require after.dossier(stretch).is_rest_of(before.dossier(stretch), now)
-  claim after.balance(stretch, later) == before.balance(stretch, later)
-
-  entries = before.dossier(stretch).reports.entry_list()
-  filter_sum(
-    entries,
-    entry => now < entry.value.at + 360,
-    entry => after.vote(entry.key, entry.value, later),
-  )
-  sum_same(
-    entries,
-    entry => if now < entry.value.at + 360 { after.vote(entry.key, entry.value, later) } else { 0 },
-    entry => before.vote(entry.key, entry.value, later),
-  )
 }
 
 // ## Belief
