@@ -304,6 +304,17 @@ test "whatever fails, the truck is paid for just if it crosses, and it does once
   })
 }
 
+test "a charge that the disk can't vouch for is neither confirmed nor denied" {
+  with_slow_server(() => {
+    _ = sign_up("ann")
+    approach("ann", "island")
+    wait(slow_minute)
+    set_disk_fault(:error)
+    expect send("ann", "ford orchard")
+      == "You reach the Island.\nThe server had trouble saving, so that may or may not have happened.\n"
+  })
+}
+
 // The roads from the Village that are dry at first, and what a prompt delivery there pays.
 table errand(address: Str) -> (Str, Int) {
   "Dam"    => ("boatyard dam", 57)
@@ -314,6 +325,7 @@ table errand(address: Str) -> (Str, Int) {
 }
 
 test "whatever fails, a parcel is paid for once, and stays paid once that's announced" {
+  set_time_limit(120s)
   with_slow_server(() => {
     login = sign_up("ann")
     job = send("ann", "job")
