@@ -20,9 +20,10 @@
 - Only a journey by another witness checks a report, and only the driver's latest, within an hour of it. A driver is checked at most once an hour on each stretch. The voice can't tell a lie from a road that has since flooded.
 - A van covers a kilometer a minute, and the truck half that. A vehicle that sets off on a dry road gets through, even if the road floods meanwhile.
 - A van stops at the water, and the voice learns nothing from that. A player who continues loses 12 minutes, and the voice learns that they sank.
+- At the water's edge, `ford` and `continue` take the stretch that the van stopped at, even if the voice has since changed its mind. `go` asks it again.
 - The truck costs $15 a crossing. Where there's no dry way out, it costs no more than the driver has.
 - A stranded motorist tells the voice after 20 minutes, or when towed if that's sooner. After an hour the county recovers them, and nobody is paid.
-- A driver carries one parcel at a time, and can't abandon it. Its pay and the deadline for its tip go by the distance straight across the water.
+- A driver carries one parcel at a time, and can't abandon it. Its pay and the deadline for its $20 tip go by the distance straight across the water: $10 plus $3 a kilometer, and 8 minutes plus 1.5 a kilometer.
 - The radio announces the first motorist in the water on a stretch, and then every fourth. A client that falls more than 50 items behind misses the oldest, and news from before a login isn't shown.
 - The world runs whenever the server does, and a van finishes its journey after its player leaves. The world stands still while it can't be saved.
 - A name is 2 to 16 ASCII letters or digits, in either case. A lost key can't be recovered. Two connections under one name share one van.

@@ -36,17 +36,40 @@ The voice believes in a road when the evidence for it outweighs the evidence aga
 - The motorists are one witness, with a trust of 30. The survey weighs 15 for each road on it, and never fades.
 
 ## What's proved
-- The voice's route is a shortest one over the roads that its evidence favors, and it finds a route whenever there is one. The search always ends.
-- It believes in a road just when the survey and the witnesses' weights add up to more than 0. The terrain has no part in that sum.
-- That sum has one term for each witness, no larger than their trust. A spoken report replaces what that witness said before, and changes nobody's record. A journey replaces it too, adds no report under another name, and leaves the traveler's own record alone.
-- A report never gains weight with age, or loses it for a better record.
-- A tow pays $25 to its driver alone, and leaves one motorist fewer in the lake. Handing over a parcel pays only at its address, and uses the parcel up.
+**The voice doesn't peek.**
+- It believes in a road just when the survey and the witnesses' weights add up to more than 0. The weights, trust and records are exactly as above.
+- In every change that the server saves, the voice learns nothing, or one driver's report, or one stranded motorist's complaint, or else a minute passes. In that minute it learns of just the journeys that end and the complaints that fall due, and on the hour it forgets. Which those are doesn't depend on the water.
+- `report` is accepted from any driver who isn't busy and names a neighboring place, and the voice hears just what they said. No other action tells it anything, except a tow that brings a complaint forward.
+- Forgetting drops just the reports that are six hours old, and changes no belief.
 
-The proofs take the store's word for how its tables behave.
+The water does decide which journeys can begin, as it should. That `drive` and `continue` begin the right one is only tested.
 
-The compiler also refuses any call to the terrain from the voice's modules (package.stet). That cash is never negative is checked at run time.
+**Its route is a shortest one.**
+- `route` prints a shortest route over the roads that the evidence favors, and only says that there's none when there's none. The search always ends.
+- On `go`, on each arrival under guidance, and whenever a motorist sets off, the leg that's taken is the first of the voice's own route at that moment. It's driven if it's dry. Otherwise a van stops, and a motorist goes in.
 
-The rest is only tested. That includes how records and the exact weights are worked out, that commands pass the voice the right evidence, that vans and motorists follow its routes, that the text of `why` adds up, signing in, races between players, and recovery from crashes. test/crowd.py runs the built server with 1,000 drivers, and slow/full_valley.sh with 10,000.
+That's proved of each traveler's step. That a whole minute runs and saves those steps is tested, against another planner.
+
+**A witness counts once.**
+- The sum has one term for each witness. A report or a journey replaces what that witness showed before, and leaves their own record and all other stretches alone.
+- A report touches nobody else's evidence. A journey checks, once each, just the other drivers who reported there within the hour and haven't been checked there within the hour.
+- A report never gains weight with age, or loses it for a better record. Being borne out never lowers trust, and being contradicted never raises it.
+- `why` is given the stretch that was asked about, with each report on it at its true weight. Turning that into text is only tested.
+
+**Money is paid once.**
+- In every change that the server saves, a driver's cash only moves for a parcel, a tow or the truck, and a parcel only goes away by being paid for at its address.
+- Arriving there always pays just the parcel's price, with $20 more if it's in time. How that price and the deadline are set is only tested.
+- A tow is accepted just when the driver isn't busy and has a motorist within reach. It pays $25 to that driver alone, and leaves one motorist fewer in the lake.
+- The truck costs $15, or all that a poorer driver has if there's no dry way out. No action touches another driver's van or cash.
+
+**A name belongs to its key.**
+- A connection only runs an action under a name that it has just signed up for, or for which it gave a key with the right hash. A name's hash is never replaced or dropped.
+
+The proofs take the store's word for how its tables behave. Nearly all are about calls that return, so they don't rule out a panic, which would abandon that change.
+
+The compiler also refuses any call to the terrain from the voice's modules, and lets only the code for connections test a key (package.stet). That cash is never negative is checked at run time.
+
+The rest is only tested. That includes reading a typed line, the other replies, that a key is never saved, logged or shown to anyone else, the limit on sign-ups, and races between players. So is recovery: a report, a tow, a truck and a delivery are each tried with a crash, a power loss or a bad disk at each step, and a sign-up with a power loss and a full disk. test/crowd.py runs the built server with 1,000 drivers, and slow/full_valley.sh with 10,000.
 
 ## Where things are
 | In src/ | |
@@ -56,4 +79,5 @@ The rest is only tested. That includes how records and the exact weights are wor
 | drivers, driving, parcels, towing | what players do |
 | motorists, traffic, clock | what happens by itself |
 | commands, views, chart, news, refusal | what players type and see |
-| main, talk, accounts, state | the server, and what it saves |
+| main, talk, accounts, state | the server, what it saves, and the rules of every change |
+| lessons | for claims only: what the voice is due to learn, and when |
