@@ -1,4 +1,5 @@
 // The whole world, as it's saved.
+import sha256
 import server/saved_state
 import server/store
 import ./accounts { Accounts, Name }
@@ -118,6 +119,10 @@ spec fn State.is_fair_to(self, name: Text, before: State) -> Bool {
 }
 
 pub fn State.sign_up(edit self, name: Name, key: Str) {
+  claim if succeeds {
+    (old @accounts).key_hash_of(name) is none and @accounts.key_hash_of(name) == sha256.sha256(key)
+  }
+
   @accounts.open(name, key)
   @drivers.insert(name, Driver {})
 }

@@ -19,10 +19,24 @@ pub Voice is store.Tables
 pub fn Voice.new() -> Voice { Voice {} }
 
 pub fn Voice.dossier(self, stretch: Stretch) -> Dossier {
+  claim if @dossiers.row(stretch.name) is some(saved) {
+    identical(result, saved)
+  } else {
+    result.reports.is_empty()
+  }
+
   @dossiers.get(stretch.name) else Dossier.new()
 }
 
-pub fn Voice.record(self, name: Str) -> Record { @records.get(name) else Record.new() }
+pub fn Voice.record(self, name: Str) -> Record {
+  claim if @records.row(name) is some(saved) {
+    result == saved
+  } else {
+    result.history().is_empty()
+  }
+
+  @records.get(name) else Record.new()
+}
 
 pub fn Voice.trust(self, witness: Witness) -> Trust {
   claim result == if witness is :driver(name) { @record(name).trust() } else { 30 }
