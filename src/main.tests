@@ -1,4 +1,5 @@
 // These tests run the real main on a simulated network, disk and clock.
+import fake_net
 import tasks
 import server/scenarios { becomes_true, power_loss, set_disk_fault, start, wait, write_bytes }
 
@@ -68,6 +69,26 @@ test "a wrong key gets the same reply for any name, and the commands after it ar
     replies = attempts.map(line => send(line, "{line}\nreport farm closed"))
     expect replies.all(reply => reply == replies[0] and reply.ends_with("don't match. Goodbye.\n"))
     expect not send("ann", "why farm").contains("reported")
+  })
+}
+
+// Sends a line on a new connection from an address on the Internet, and returns what comes back.
+fn send_from(address: Str, line: Str) -> Text {
+  fake_net.at(address)
+  :ok(socket) = Net.connect("127.0.0.1", scenarios.port) else panic("can't connect")
+  _ = Net.write(socket, "{line}\nquit\n")
+  var reply = List<u8>()
+  while Net.read(socket, edit reply, 4096) is :ok(_) {}
+  Net.close(socket)
+  reply.utf8_lossy()
+}
+
+test "wrong keys from a neighbor on the same address don't lock a player out" {
+  with_server(() => {
+    login = sign_up("ann")
+    replies = List.filled_by(40, i => send_from("93.184.216.34", "login ann {i}"))
+    expect replies.any(reply => reply.contains("Too many wrong keys"))
+    expect send_from("93.184.216.34", login).contains("Welcome back, ann.")
   })
 }
 
