@@ -141,7 +141,9 @@ fn open_account(word: Str, source: u64) -> (Name, Text) {
 }
 
 fn log_in(edit connection: listener.Connection, word: Str, key: Str) -> Name? {
-  outcome = auth_throttle.attempt(auth_throttle.from_conn(connection.socket), () => {
+  // A real key is too long to guess, so it's exempt, or a neighbor's guesses could lock it out.
+  source = auth_throttle.from_conn(connection.socket).unless_long_token_text(key)
+  outcome = auth_throttle.attempt(source, () => {
     name = try Name.of(word)
     if database.state().accounts.accepts(name, key) { some(name) } else { none }
   })
