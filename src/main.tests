@@ -17,12 +17,15 @@ fn send(connection: Str, line: Str) -> Text {
 // Returns what has arrived on the named connection.
 fn receive(connection: Str) -> Text { write_bytes(connection, "", 200ms).bytes().utf8_lossy() }
 
+fn login_line(reply: Str) -> Text? {
+  some(copy (try reply.lines().first_where(line => line.starts_with("  login "))).trim())
+}
+
 // Signs up on a connection of the same name, and returns the line that logs in again.
 fn sign_up(name: Str) -> Text {
   reply = send(name, "new {name}")
-  line =
-    reply.lines().first_where(each => each.starts_with("  login ")) else panic("no key: {reply}")
-  line.trim()
+  expect reply.contains("Welcome, {name}.")
+  login_line(reply) else panic("no key: {reply}")
 }
 
 test "a name is only opened by its own key, even after a power failure" {
@@ -130,6 +133,27 @@ test "a sign-up that can't be saved doesn't take the name" {
     expect send("early", "new ann").contains("nothing happened")
     set_disk_fault(:ok)
     _ = sign_up("ann")
+  })
+}
+
+test "a sign-up that the disk can't vouch for still gives the player the key" {
+  with_slow_server(() => {
+    set_disk_fault(:error)
+    reply = send("ann", "new ann")
+    expect reply.ends_with("may or may not have happened.\n") and not reply.contains("Welcome")
+    expect login_line(reply) is not none
+  })
+}
+
+test "whatever fails, a name is only taken if its player has the key, and is once they're welcomed" {
+  with_slow_server(() => {
+    _ = receive("ann")
+    reply = simulate(() => send("ann", "new ann"))
+    wait(10s)
+
+    is_taken = send("rival", "new ann").contains("That name is taken.")
+    expect if reply.contains("Welcome, ann.") { is_taken } else { true }
+    expect send("again", login_line(reply) else "").contains("Welcome back, ann.") == is_taken
   })
 }
 
