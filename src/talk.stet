@@ -114,6 +114,12 @@ fn sign_in(edit connection: listener.Connection) -> Name? {
 }
 
 fn sign_up(edit connection: listener.Connection, word: Str) -> Name? {
+  // Nothing is saved until a key has left for the player.
+  claim before change(_) {
+    (any listener.Connection.send(_, sent) returned _ { sent.starts_with("  login ") })
+      and after listener.Connection.send(_, _) returned _ { listener.Connection.flush returned _ }
+  }
+
   (name, key) = open_account(word, connection.source()) catch refusal {
     connection.send("{refusal.reason}\n")
     return none
