@@ -27,4 +27,5 @@
 - The radio announces the first motorist in the water on a stretch, and then every fourth. A client that falls more than 50 items behind misses the oldest, and news from before a login isn't shown.
 - The world runs whenever the server does, and a van finishes its journey after its player leaves. The world stands still while it can't be saved.
 - A name is 2 to 16 ASCII letters or digits, in either case. A lost key can't be recovered. Two connections under one name share one van.
+- The key is shown before the sign-up is saved, and "Welcome" confirms it. If the welcome never comes, either the key works or the name isn't the player's. The right key works however many wrong ones have come from its address.
 - There's room for 10,000 names, and an address may try 20 sign-ups an hour. A line may have 256 bytes. A connection is closed after 5 minutes of silence before sign-in, or an hour after it, and at once for a wrong key or a first line that isn't a command.

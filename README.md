@@ -7,7 +7,7 @@ The roads around a reservoir flood and reopen, but the navigation voice has only
     stet build
     tmp/main --listen 127.0.0.1:7000
 
-Connect to that port with any line-by-line client, such as nc or telnet, and type `new NAME`. You get a `login` line to keep for next time. The connection isn't encrypted.
+Connect to that port with any line-by-line client, such as nc or telnet, and type `new NAME`. You get a `login` line to keep for next time, and the name is yours once you're welcomed. The connection isn't encrypted.
 
 The world is saved in the folder `data`, or the one given by `--data`. A minute of the game lasts a second, which `--minute 500ms` would halve.
 
@@ -64,12 +64,13 @@ That's proved of each traveler's step. That a whole minute runs and saves those 
 
 **A name belongs to its key.**
 - A connection only runs an action under a name that it has just signed up for, or for which it gave a key with the right hash. A name's hash is never replaced or dropped.
+- A sign-up saves nothing until a key has been sent, and a player who is welcomed was sent the key that was saved. The network can still lose it on the way.
 
 The proofs take the store's word for how its tables behave. Nearly all are about calls that return, so they don't rule out a panic, which would abandon that change.
 
 The compiler also refuses any call to the terrain from the voice's modules, and lets only the code for connections test a key (package.stet). That cash is never negative is checked at run time.
 
-The rest is only tested. That includes reading a typed line, the other replies, that a key is never saved, logged or shown to anyone else, the limit on sign-ups, and races between players. So is recovery: a report, a tow, a truck and a delivery are each tried with a crash, a power loss or a bad disk at each step, and a sign-up with a power loss and a full disk. test/crowd.py runs the built server with 1,000 drivers, and slow/full_valley.sh with 10,000.
+The rest is only tested. That includes reading a typed line, the other replies, that a key is never saved, logged or shown to anyone else, the limits on sign-ups and wrong keys, and races between players. So is recovery: a sign-up, a report, a tow, a truck and a delivery are each tried with a crash, a power loss or a bad disk at each step. test/crowd.py runs the built server with 1,000 drivers, and slow/full_valley.sh with 10,000.
 
 ## Where things are
 | In src/ | |

@@ -19,12 +19,16 @@ pub fn Accounts.new() -> Accounts { Accounts {} }
 
 pub spec fn Accounts.key_hash_of(self, name: Text) -> [u8; 32]? { @rows.row(name)?.key_hash }
 
+pub fn Accounts.check_available(self, name: Name) {
+  if @rows.has(name) { fail refuse("That name is taken.") }
+  if @rows.size() >= max_accounts { fail refuse("The valley has no room for another driver.") }
+}
+
 pub fn Accounts.open(edit self, name: Name, key: Str) {
   claim succeeds == ((old self).key_hash_of(name) is none and (old @rows).size() < 10_000)
   claim if succeeds { @key_hash_of(name) == sha256.sha256(key) }
 
-  if @rows.has(name) { fail refuse("That name is taken.") }
-  if @rows.size() >= max_accounts { fail refuse("The valley has no room for another driver.") }
+  @check_available(name)
   @rows.insert(name, Account { key_hash: sha256.sha256(key) })
 }
 

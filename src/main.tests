@@ -148,8 +148,9 @@ test "a sign-up that the disk can't vouch for still gives the player the key" {
 test "whatever fails, a name is only taken if its player has the key, and is once they're welcomed" {
   with_slow_server(() => {
     _ = receive("ann")
-    reply = simulate(() => send("ann", "new ann"))
+    var reply = simulate(() => send("ann", "new ann"))
     wait(10s)
+    reply += receive("ann")  // A server that was paused answers late.
 
     is_taken = send("rival", "new ann").contains("That name is taken.")
     expect if reply.contains("Welcome, ann.") { is_taken } else { true }

@@ -31,7 +31,7 @@ pub fn handle_connection(edit connection: listener.Connection) {
   // A connection only acts under a name whose key it has shown, or that it has just signed up for.
   claim before commands.perform(_, name, _, _) {
     (any Accounts.accepts(_, shown, _) returned true { shown == name })
-      or any open_account(_, _) returned opened { opened.0 == name }
+      or any open_account(_, _) returned opened { opened == name }
   }
 
   connection.send("{greeting}\n")
@@ -120,30 +120,39 @@ fn sign_up(edit connection: listener.Connection, word: Str) -> Name? {
       and after listener.Connection.send(_, _) returned _ { listener.Connection.flush returned _ }
   }
 
-  (name, key) = open_account(word, connection.source()) catch refusal {
+  name = open_account(edit connection, word) catch Refusal(refusal) {
     connection.send("{refusal.reason}\n")
     return none
   }
 
-  connection.send("Welcome, {name}. Keep this line, which lets you back in:\n")
-  connection.send("  login {name} {key}\n")
+  connection.send("Welcome, {name}.\n")
   name
 }
 
-// Returns the new name and its key.
-fn open_account(word: Str, source: u64) -> (Name, Text) {
+fn open_account(edit connection: listener.Connection, word: Str) -> Name {
+  // The key that's saved is the one that the player was sent.
   claim if succeeds {
-    any State.sign_up(_, name, key) returned _ { name == result.0 and key == result.1 }
+    any listener.Connection.send(_, sent) returned _ {
+      any State.sign_up(_, name, key) returned _ {
+        name == result and sent == "  login " + name + " " + key + "\n"
+      }
+    }
   }
 
   name = Name.of(word) else fail refuse("A name is 2 to 16 letters or digits.")
-  if not rate.spend(sign_ups, "{source}", 1) {
+  if not rate.spend(sign_ups, "{connection.source()}", 1) {
     fail refuse("Too many sign-ups from your address. Try again later.")
   }
 
+  database.state().accounts.check_available(name)
+
+  // The key goes first, since the name may be saved even if this task never hears so.
   key = codec.hex(Random.bytes(16))
+  connection.send("Signing you up. Keep this line, which lets you back in:\n")
+  connection.send("  login {name} {key}\n")
+  connection.flush()
   change(state => state.sign_up(name, key))
-  (name, key)
+  name
 }
 
 fn log_in(edit connection: listener.Connection, word: Str, key: Str) -> Name? {

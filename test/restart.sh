@@ -29,6 +29,7 @@ ask() {
 start_server
 ask 'new ann' 'login ann '
 login=$line
+ask '' 'Welcome, ann.'
 
 kill -9 "$pid"
 wait "$pid" 2> /dev/null || true
