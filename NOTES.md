@@ -29,3 +29,4 @@
 - A name is 2 to 16 ASCII letters or digits, in either case. A lost key can't be recovered. Two connections under one name share one van.
 - The key is shown before the sign-up is saved, and "Welcome" confirms it. If the welcome never comes, either the key works or the name isn't the player's. The right key works however many wrong ones have come from its address.
 - There's room for 10,000 names, and an address may try 20 sign-ups an hour. A line may have 256 bytes. A connection is closed after 5 minutes of silence before sign-in, or an hour after it, and at once for a wrong key or a first line that isn't a command.
+- The server takes one connection for each 320 KB of its memory limit, and tells any more that the valley is full.

@@ -17,7 +17,13 @@ const max_line_size = 256
 // Each name is a witness, so one address mustn't be able to make a mob of them.
 const sign_ups = rate.Rate { name: "sign-ups", n: 20, per: 1h }
 
-pub const options: listener.Options = listener.Options { idle_timeout: 5m, shutdown_timeout: 4s }
+pub const options: listener.Options = listener.Options {
+  idle_timeout: 5m,
+  shutdown_timeout: 4s,
+
+  // A client that sends without reading has up to 64 KB held in each direction.
+  memory_per_connection: 160 << 10,
+}
 
 const how_to_sign_in = "Type `new NAME` to start, or `login NAME KEY` to come back."
 
