@@ -2,32 +2,12 @@
 # Fills the built server with drivers, each of whom reports on the same road, and checks that it
 # counts each once and that its clock still runs. The test runner sets PROGRAM and PORT.
 import asyncio
-import os
-import socket
-import subprocess
 import sys
 import time
 
-MAX_DRIVERS = 10_000
+from client import AT_ONCE, MAX_DRIVERS, ask, connect, with_server
+
 DRIVERS = int(sys.argv[1]) if len(sys.argv) > 1 else 1_000
-AT_ONCE = 200
-PORT = int(os.environ["PORT"])
-
-
-async def connect(number):
-    # Sign-ups are limited for each address, so each driver has a loopback address of their own.
-    source = f"127.1.{number // 250}.{number % 250 + 1}"
-    return await asyncio.open_connection("127.0.0.1", PORT, local_addr=(source, 0))
-
-
-async def ask(connection, line, wanted):
-    reader, writer = connection
-    writer.write(f"{line}\n".encode())
-    while True:
-        reply = (await reader.readline()).decode()
-        assert reply, f"{line!r} never got {wanted!r}"
-        if wanted in reply:
-            return reply
 
 
 async def play(numbers):
@@ -59,19 +39,4 @@ async def main():
         print(f"{line}: {time.monotonic() - began:.3f} s")
 
 
-try:
-    socket.create_server(("127.1.0.1", 0)).close()
-except OSError:
-    with open(os.environ["SKIP_FILE"], "w") as file:
-        file.write("this machine has only one loopback address")
-    sys.exit(0)
-
-command = [os.environ["PROGRAM"], "--listen", f"127.0.0.1:{PORT}"]
-server = subprocess.Popen(command, stdout=subprocess.PIPE)
-try:
-    assert server.stdout.readline(), "the server didn't start"
-    asyncio.run(asyncio.wait_for(main(), 300))
-    server.terminate()
-    assert server.wait(30) == 0, "the server didn't stop cleanly"
-finally:
-    server.kill()
+with_server([], main)
