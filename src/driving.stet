@@ -8,6 +8,7 @@ import ./parcels
 import ./refusal { refuse }
 import ./speech
 import ./state { State }
+import ./voice { Voice }
 
 pub const truck_hire = 15
 
@@ -208,6 +209,10 @@ pub fn report(edit state: State, name: Str, to: Place, is_open: Bool) -> Text {
 
 // Ends each task whose time is up.
 pub fn advance(edit state: State) {
+  // However many arrive, the evidence is weighed once, and no journey copies it.
+  claim Voice.believed_roads.calls.size <= 1
+  claim never uses Voice.dossier except [Voice.believed_roads]
+
   claim lessons.explain(
     lessons.of_drivers((old state.drivers).entries(), state.now),
     old state.voice,
