@@ -19,6 +19,7 @@
 - A report has to be made while parked at one end of the stretch. Every finished journey is evidence, whether or not the driver wants it to be.
 - Only a journey by another witness checks a report, and only the driver's latest, within an hour of it. A driver is checked at most once an hour on each stretch. The voice can't tell a lie from a road that has since flooded.
 - A van covers a kilometer a minute, and the truck half that. A vehicle that sets off on a dry road gets through, even if the road floods meanwhile.
+- In each minute, all the vans arrive before any is guided onward, and then the motorists move.
 - A van stops at the water, and the voice learns nothing from that. A player who continues loses 12 minutes, and the voice learns that they sank.
 - At the water's edge, `ford` and `continue` take the stretch that the van stopped at, even if the voice has since changed its mind. `go` asks it again.
 - The truck costs $15 a crossing. Where there's no dry way out, it costs no more than the driver has.

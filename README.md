@@ -48,7 +48,7 @@ The water does decide which journeys can begin, as it should. That `drive` and `
 - `route` prints a shortest route over the roads that the evidence favors, and only says that there's none when there's none. The search always ends.
 - On `go`, on each arrival under guidance, and whenever a motorist sets off, the leg that's taken is the first of the voice's own route at that moment. It's driven if it's dry. Otherwise a van stops, and a motorist goes in.
 
-That's proved of each traveler's step. That a whole minute runs and saves those steps is tested, against another planner.
+That's proved of all the vans that arrive in a minute, and of each motorist's step. That a minute runs and saves every motorist's step is tested, against another planner.
 
 **A witness counts once.**
 - The sum has one term for each witness. A report or a journey replaces what that witness showed before, and leaves their own record and all other stretches alone.
@@ -70,7 +70,7 @@ The proofs take the store's word for how its tables behave. Nearly all are about
 
 The compiler also refuses any call to the terrain from the voice's modules, and lets only the code for connections test a key (package.stet). That cash is never negative is checked at run time.
 
-The rest is only tested. That includes reading a typed line, the other replies, that a key is never saved, logged or shown to anyone else, the limits on sign-ups and wrong keys, and races between players. So is recovery: a sign-up, a report, a tow, a truck and a delivery are each tried with a crash, a power loss or a bad disk at each step. test/crowd.py runs the built server with 1,000 drivers, and slow/full_valley.sh with 10,000.
+The rest is only tested. That includes reading a typed line, the other replies, that a key is never saved, logged or shown to anyone else, the limits on sign-ups and wrong keys, and races between players. So is recovery: a sign-up, a report, a tow, a truck and a delivery are each tried with a crash, a power loss or a bad disk at each step. test/crowd.py runs the built server with 1,000 drivers, and slow/full_valley.sh with 10,000. test/rush_hour.py has 10,000 arrive in one minute, and test/flood.py floods it with strangers.
 
 ## Where things are
 | In src/ | |

@@ -94,18 +94,24 @@ fn leg_ahead(activity: Activity) -> Leg? {
   if activity is :busy(:driving(leg), _) | :at_edge(leg) { leg } else { none }
 }
 
-// Replays the minute's journeys one at a time, since each can change the next traveler's route.
+// Replays the minute's journeys in order, since each can change the later travelers' routes.
 fn check_legs_of_minute(before: State, after: State) {
   var voice = copy before.voice
   now = after.now
   for name in players {
-    (was, driver) = (before.driver(name), after.driver(name))
+    was = before.driver(name)
     if was.activity is :busy(:sinking(leg), until) and until == now {
       _ = voice.observe(:driver(name), leg.stretch, false, now)
     }
 
     if was.activity is :busy(:driving(leg) | :fording(leg), until) and until == now {
       _ = voice.observe(:driver(name), leg.stretch, true, now)
+    }
+  }
+
+  for name in players {
+    (was, driver) = (before.driver(name), after.driver(name))
+    if was.activity is :busy(:driving(leg) | :fording(leg), until) and until == now {
       check_leg(voice, leg_ahead(driver.activity), leg.to(), was.destination else leg.to(), now)
     }
   }

@@ -72,7 +72,7 @@ pub fn go(edit state: State, name: Str, place: Place?) -> Text {
   if to == driver.place { fail refuse("You're at {to.title} already.") }
   driver.activity = :parked
   driver.destination = to
-  reply = obey_voice(state, edit driver, to)
+  reply = obey_voice(state, state.voice.believed_roads(state.now), edit driver, to)
   state.drivers.put(name, driver)
   reply
 }
@@ -101,13 +101,15 @@ spec fn is_obeying(driver: Driver, to: Place, state: State) -> Bool {
 }
 
 // The voice plans afresh at each place, so new evidence can change a journey partway.
-fn obey_voice(state: State, edit driver: Driver, to: Place) -> Text {
+fn obey_voice(state: State, roads: [Stretch], edit driver: Driver, to: Place) -> Text {
+  proved require roads == state.voice.believed_roads(state.now)
+  proved require state.voice.believes_just(roads, state.now)
   proved require driver.activity is :parked and driver.destination == to
   claim is_obeying(driver, to, state)
   claim driver
     == Driver { ..old driver, activity: driver.activity, destination: driver.destination }
 
-  route = state.voice.route(driver.place, to, state.now) else return speech.no_route(to)
+  route = state.voice.route_over(roads, driver.place, to, state.now) else return speech.no_route(to)
   leg = route.legs.first() else {
     driver.destination = none
     return "VOICE: You have reached your destination."
@@ -207,7 +209,7 @@ pub fn report(edit state: State, name: Str, to: Place, is_open: Bool) -> Text {
   speech.acknowledge(state.voice, stretch, is_open, state.now)
 }
 
-// Ends each task whose time is up.
+// Ends each task whose time is up, and then guides the drivers who have arrived somewhere.
 pub fn advance(edit state: State) {
   // However many arrive, the evidence is weighed once, and no journey copies it.
   claim Voice.believed_roads.calls.size <= 1
@@ -230,6 +232,9 @@ pub fn advance(edit state: State) {
     drivers.is_settled((old state.drivers).row(name), state.drivers.row(name), state.now)
   }
 
+  // A driver who arrives under guidance takes the next leg by all that the vans have now shown.
+  claim every name: Text { is_sent_on((old state.drivers).row(name), state, name) }
+
   due = due_tasks(state)
   for done, (name, task) in due {
     invariant lessons.explain(
@@ -247,6 +252,10 @@ pub fn advance(edit state: State) {
       }
     }
 
+    invariant every i in 0..done {
+      has_ended(due[i].1, (old state.drivers).row(due[i].0), state.drivers.row(due[i].0))
+    }
+
     spec between = state.voice
     finish(edit state, name, task)
     proof lessons.one_after_another(
@@ -257,6 +266,71 @@ pub fn advance(edit state: State) {
       state.voice,
       state.now,
     )
+  }
+
+  guide_onward(edit state, due)
+}
+
+// Whether the driver is parked where this task leaves them, and still bound for the same place.
+spec fn has_ended(task: Task, before: Driver?, after: Driver?) -> Bool {
+  before is some(was)
+    and after is some(driver)
+    and driver.activity is :parked
+    and driver.destination == was.destination
+    and driver.place == if task is :driving(leg) | :fording(leg) { leg.to() } else { was.place }
+}
+
+// Whether a driver whose journey has just ended is at its end, and obeying if they're being guided.
+spec fn is_sent_on(before: Driver?, state: State, name: Text) -> Bool {
+  was = before else return true
+  :busy(:driving(leg) | :fording(leg), until) = was.activity else return true
+  if until > state.now { return true }
+  driver = state.drivers.row(name) else return false
+  driver.place == leg.to()
+    and if was.destination is some(to) {
+      is_obeying(driver, to, state)
+    } else {
+      driver.activity is :parked
+    }
+}
+
+fn guide_onward(edit state: State, ended: [(Text, Task)]) {
+  proved require ended.all_distinct(one => one.0)
+  proved require every (name, _) in ended { state.drivers.row(name)?.activity is some(:parked) }
+  claim identical(state, State { ..old state, news: state.news, drivers: state.drivers })
+  claim every (name, task) in ended { is_guided(task, (old state.drivers).row(name), state, name) }
+  claim every name: Text {
+    ended.any(one => one.0 == name) or state.drivers.row(name) == (old state.drivers).row(name)
+  }
+
+  roads = state.voice.believed_roads(state.now)
+  for done, (name, task) in ended {
+    invariant every i in 0..done {
+      is_guided(ended[i].1, (old state.drivers).row(ended[i].0), state, ended[i].0)
+    }
+
+    invariant every other: Text {
+      ended[..done].any(one => one.0 == other)
+        or state.drivers.row(other) == (old state.drivers).row(other)
+    }
+
+    var driver = state.driver(name)
+    if task is :driving(_) | :fording(_) and driver.destination is some(to) {
+      said = obey_voice(state, roads, edit driver, to)
+      state.news.tell(name, said)
+      state.drivers.put(name, driver)
+    }
+  }
+}
+
+spec fn is_guided(task: Task, before: Driver?, state: State, name: Text) -> Bool {
+  was = before else return false
+  driver = state.drivers.row(name) else return false
+  if task is :driving(_) | :fording(_) and was.destination is some(to) {
+    driver == Driver { ..was, activity: driver.activity, destination: driver.destination }
+      and is_obeying(driver, to, state)
+  } else {
+    driver == was
   }
 }
 
@@ -318,17 +392,7 @@ fn finish(edit state: State, name: Str, task: Task) {
     and state.drivers.row(name) is some(driver)
     and driver.is_paid_for(task, was, state.now)
 
-  // A driver who arrives under guidance takes the next leg by all that the voice now knows.
-  claim if task is :driving(leg) | :fording(leg) {
-    (old state).drivers.row(name) is some(was)
-      and state.drivers.row(name) is some(driver)
-      and driver.place == leg.to()
-      and if was.destination is some(to) {
-        is_obeying(driver, to, state)
-      } else {
-        driver.activity is :parked
-      }
-  }
+  claim has_ended(task, (old state).drivers.row(name), state.drivers.row(name))
 
   var driver = state.driver(name)
   driver.activity = :parked
@@ -342,10 +406,6 @@ fn finish(edit state: State, name: Str, task: Task) {
       }
 
       state.record_journey(:driver(name), leg.stretch, true)
-      if driver.destination is some(to) {
-        said = obey_voice(state, edit driver, to)
-        state.news.tell(name, said)
-      }
     }
     :sinking(leg) => {
       state.news.tell(name, "The county wrecker winches you back to {driver.place.title}.")

@@ -78,6 +78,17 @@ test "the voice leads you to a drowned road, and around it once you report it" {
   expect state.driver("ann").place == :orchard
 }
 
+test "a driver is guided by every van that arrived in the same minute, whatever its name" {
+  (guided, pioneer) = each(("ann", "bo"), ("bo", "ann"))
+  var state = world_at(:farm, 20)
+  _ = state.drivers.update(pioneer, driver => { driver.place = :chapel })
+  _ = play(edit state, pioneer, "ford pub")
+  pass(edit state, 5)
+  _ = play(edit state, guided, "go chapel")
+  pass(edit state, 5)
+  expect state.driver(guided).activity is :at_edge(leg) and leg.stretch == :chapel_pub
+}
+
 test "stop ends the guidance at the next place" {
   var state = world_at(:farm, 20)
   _ = play(edit state, "ann", "go dam")

@@ -183,29 +183,15 @@ pub fn Dossier.check_against(
   }
 
   var verdicts = List<(Text, Bool)>()
-  witnesses = @reports.keys()
-  for done, witness in witnesses {
-    invariant every other: Witness { @story_of(other) == (old self).story_of(other) }
+  for witness, edit report in @reports {
     invariant verdicts.all_distinct(verdict => verdict.0)
     invariant every name: Text, was_right: Bool {
       verdicts.has((name, was_right))
-        == (witnesses[..done].has(:driver(name))
+        == (not _rest.has(:driver(name))
           and (old self).verdict_on(:driver(name), traveler, is_open, now) == was_right)
     }
 
-    invariant every other: Witness {
-      if witnesses[..done].has(other)
-          and (old self).verdict_on(other, traveler, is_open, now) is not none {
-        @last_check_of(other) == now
-      } else {
-        @last_check_of(other) == (old self).last_check_of(other)
-      }
-    }
-
-    prove not witnesses[..done].has(witness)
-    :driver(name) = witness else continue
-    edit report = @reports[witness]
-    if witness != traveler and report.is_due_a_check(now) {
+    if report.is_due_a_check(now) and witness != traveler and witness is :driver(name) {
       report.checked_at = now
       verdicts.push((name, report.finding.is_open == is_open))
     }

@@ -132,10 +132,16 @@ pub fn Voice.observe(
         == was_right)
   }
 
-  var dossier = @dossier(stretch)
+  // A dossier can hold a report from every driver, so it's edited in place.
+  if not @dossiers.has(stretch.name) { @dossiers.put(stretch.name, Dossier.new()) }
+  edit dossier = @dossiers.get_to_edit(stretch.name) else panic("it was just added")
   verdicts = dossier.check_against(traveler, got_through, now)
   dossier.file(traveler, if got_through { :got_through } else { :sank }, now)
-  @dossiers.put(stretch.name, dossier)
+  prove @dossiers.differs_only_at(old @dossiers, stretch.name)
+  prove every other: Stretch {
+    other == stretch or identical(@dossiers.row(other.name), (old @dossiers).row(other.name))
+  }
+
   for done, (name, was_right) in verdicts {
     invariant every i in 0..done {
       @record(verdicts[i].0) == (old self).record(verdicts[i].0).with_check(verdicts[i].1)
@@ -258,6 +264,10 @@ pub fn Voice.believed_roads(self, now: Minute) -> List<Stretch> {
   Stretch.all.filter(stretch => @believes(stretch, now))
 }
 
+pub spec fn Voice.believes_just(self, roads: [Stretch], now: Minute) -> Bool {
+  every stretch: Stretch { roads.has(stretch) == (@balance(stretch, now) > 0) }
+}
+
 // Whether these legs lead from one place to the other, on roads that the evidence favors.
 pub spec fn Voice.is_believed_route(
   self,
@@ -308,9 +318,16 @@ pub fn Voice.route(self, from: Place, to: Place, now: Minute) -> Route? uses not
     }
   }
 
-  // This is the same, in the terms that its callers use.
+  @route_over(@believed_roads(now), from, to, now)
+}
+
+// Plans on believed roads that have already been worked out, so that travelers can share that work.
+pub fn Voice.route_over(self, roads: [Stretch], from: Place, to: Place, now: Minute) -> Route?
+    uses nothing {
+  proved require @believes_just(roads, now)
   claim match result {
     some(route) => @is_shortest_route(route.legs, from, to, now)
+      and route.km == routes.length(route.legs)
       and if route.legs.first() is some(leg) {
         @begins_shortest_route(leg, from, to, now)
       } else {
@@ -319,10 +336,11 @@ pub fn Voice.route(self, from: Place, to: Place, now: Minute) -> Route? uses not
     none => @has_no_route(from, to, now)
   }
 
-  routes.shortest(atlas.legs_of(@believed_roads(now)), from, to)
+  routes.shortest(atlas.legs_of(roads), from, to)
 }
 
 // Whether this is the leg that the voice itself picks, so the terrain can't even settle a tie.
 pub spec fn Voice.points_along(self, leg: atlas.Leg, from: Place, to: Place, now: Minute) -> Bool {
-  @begins_shortest_route(leg, from, to, now) and @route(from, to, now)?.legs.first() == leg
+  @begins_shortest_route(leg, from, to, now)
+    and @route_over(@believed_roads(now), from, to, now)?.legs.first() == leg
 }
