@@ -42,7 +42,7 @@ The voice believes in a road when the evidence for it outweighs the evidence aga
 - `report` is accepted from any driver who isn't busy and names a neighboring place, and the voice hears just what they said. No other action tells it anything, except a tow that brings a complaint forward.
 - Forgetting drops just the reports that are six hours old, and changes no belief.
 
-The water does decide which journeys can begin, as it should. That `drive` and `continue` begin the right one is only tested.
+The water does decide which journeys can begin, as it should. `drive` and `ford` take the stretch from the driver's place to the one that they name, and `continue` and a plain `ford` take the one that the van stopped at. A van only drives it if it's dry, and only sinks or fords if it isn't. A driver who isn't busy can always `drive` to a neighboring place, or `go` to any other. That `ford` is accepted when it should be is only tested.
 
 **Its route is a shortest one.**
 - `route` prints a shortest route over the roads that the evidence favors, and only says that there's none when there's none. The search always ends.

@@ -156,6 +156,17 @@ pub fn perform(edit state: State, name: Str, action: Action, seed: Int) -> Text 
       }
   }
 
+  // A journey is the one that the player asked for.
+  claim if succeeds {
+    match action {
+      :drive(to) => driving.drive(to: to) called
+      :go(to) => driving.go(place: to) called
+      :ford(to) => driving.ford(place: to) called
+      :continue_ahead => driving.continue_ahead called
+      else => true
+    }
+  }
+
   var rng = random.new(seed)
   match action {
     :drive(to) => driving.drive(edit state, name, to)

@@ -36,7 +36,24 @@ pub fn way_out(from: Place, to: Place) -> Leg {
     else fail refuse("There's no direct way from {from.title} to {to.title}.")
 }
 
+// Whether the driver has just turned onto this leg, and is driving it if it's dry.
+spec fn has_set_off(driver: Driver, leg: Leg, state: State) -> Bool {
+  if not state.terrain.is_dry(leg.stretch) { return driver.activity == :at_edge(leg) }
+  driver.activity is :busy(task, until)
+    and task == :driving(leg)
+    and until == state.now + leg.stretch.km
+}
+
 pub fn drive(edit state: State, name: Str, to: Place) -> Text {
+  // A driver who isn't busy can always head for a neighboring place.
+  claim if (old state).drivers.row(name) is some(was) {
+    if was.activity is not :busy(_, _) and atlas.leg_between(was.place, to) is some(leg) {
+      succeeds and state.drivers.row(name) is some(driver) and has_set_off(driver, leg, state)
+    } else {
+      fails
+    }
+  }
+
   var driver = free_driver(state, name)
   driver.destination = none
   reply = set_off(state, edit driver, way_out(driver.place, to))
@@ -59,6 +76,13 @@ pub fn take_job(edit state: State, name: Str, edit rng: Rng) -> Text {
 
 // With no place given, this resumes the last journey, or else heads for the parcel's address.
 pub fn go(edit state: State, name: Str, place: Place?) -> Text {
+  claim if (old state).drivers.row(name) is some(was) {
+    succeeds
+      == (was.activity is not :busy(_, _)
+        and (place else was.destination else was.parcel?.to) is some(to)
+        and to != was.place)
+  }
+
   claim if succeeds {
     (old state).drivers.row(name) is some(was)
       and (place else was.destination else was.parcel?.to) is some(to)
@@ -140,7 +164,13 @@ pub fn ford(edit state: State, name: Str, place: Place?) -> Text {
   claim if succeeds {
     (old state).drivers.row(name) is some(was)
       and state.drivers.row(name) is some(driver)
-      and driver.activity is :busy(:fording(leg), _)
+      and driver.activity is :busy(:fording(leg), until)
+      and (if place is some(to) {
+        leg.from() == was.place and leg.to() == to
+      } else {
+        was.activity == :at_edge(leg)
+      })
+      and until == state.now + 2 * leg.stretch.km
       and not state.terrain.is_dry(leg.stretch)
       and driver.cash == max(was.cash - 15, 0)
       and (was.cash >= 15 or has_no_dry_way_out(state, was.place))
@@ -172,6 +202,19 @@ pub fn ford(edit state: State, name: Str, place: Place?) -> Text {
 
 // Sinking wastes time, but it's proof, and so it counts against whoever vouched for the road.
 pub fn continue_ahead(edit state: State, name: Str) -> Text {
+  // A van goes on along the leg that it stopped at, and sinks just if that's still under water.
+  claim if (old state).drivers.row(name)?.activity is some(:at_edge(leg)) {
+    succeeds
+      and state.drivers.row(name) is some(driver)
+      and if state.terrain.is_dry(leg.stretch) {
+        has_set_off(driver, leg, state)
+      } else {
+        driver.activity is :busy(task, until) and task == :sinking(leg) and until == state.now + 12
+      }
+  } else {
+    fails
+  }
+
   var driver = free_driver(state, name)
   :at_edge(leg) = driver.activity else fail refuse("You aren't at the water's edge.")
   reply = if state.terrain.is_dry(leg.stretch) {
