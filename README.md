@@ -68,7 +68,7 @@ That's proved of all the vans that arrive in a minute, and of each motorist's st
 
 The proofs take the store's word for how its tables behave. Nearly all are about calls that return, so they don't rule out a panic, which would abandon that change.
 
-The compiler also refuses any call to the terrain from the voice's modules, and lets only the code for connections test a key (package.stet). That cash is never negative is checked at run time.
+The compiler also refuses any call to the terrain from the voice's modules, lets only the code for connections test a key, and keeps that code from calling an action except by the proved way (package.stet). That cash is never negative is checked at run time.
 
 The rest is only tested. That includes reading a typed line, the other replies, that a key is never saved, logged or shown to anyone else, the limits on sign-ups and wrong keys, and races between players. So is recovery: a sign-up, a report, a tow, a truck and a delivery are each tried with a crash, a power loss or a bad disk at each step. test/crowd.py runs the built server with 1,000 drivers, and slow/full_valley.sh with 10,000. test/rush_hour.py has 10,000 arrive in one minute, and test/flood.py floods it with strangers.
 

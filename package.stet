@@ -12,5 +12,10 @@ limits src/main.stet
   // A key's hash is private, so only signing in can depend on it.
   only src/talk may use src/accounts.Accounts.accepts
 
+  // A connection can't go around commands.perform, whose name is proved to have signed in.
+  only src/commands, src/clock, src/towing may use src/driving.stet
+  only src/commands, src/views may use src/towing.stet
+  only src/driving may use src/voice.Voice.hear
+
   // Every change has to prove the rules in src/state.stet.
   nobody may use saved_state.Tx.skip_proof
