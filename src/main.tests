@@ -180,6 +180,32 @@ test "a typo doesn't end the game, but quit does" {
   })
 }
 
+test "a line may have 256 bytes, and no more" {
+  with_server(() => {
+    _ = sign_up("ann")
+    expect send("ann", "{"scores".pad_end(256)}\r").contains("1. ann")
+    reply = write_bytes("ann", "{"scores".pad_end(257)}\n", 1s)
+    expect reply.bytes() == "That line is too long. Goodbye.\n" and reply.is_closed()
+  })
+}
+
+test "silence closes a connection after 5 minutes, or after an hour once it has signed in" {
+  with_slow_server(() => {
+    farewell = "You've been quiet for too long. Goodbye.\n"
+    _ = sign_up("ann")
+    _ = receive("stranger")
+    wait(295s)
+    expect receive("stranger") == ""
+    wait(10s)
+    expect receive("stranger") == farewell
+
+    wait(54m)
+    expect not receive("ann").contains(farewell)
+    wait(2m)
+    expect receive("ann").ends_with(farewell)
+  })
+}
+
 test "a driver is told of an arrival without asking, and nobody else is" {
   with_server(() => {
     _ = sign_up("ann")
