@@ -4,6 +4,11 @@
 - **Is a witness a name or a person?** The spec doesn't say, and here it's a name with a secret key. Someone who signs up twice is two witnesses. Sign-ups are limited for each address, which slows that down but doesn't stop it.
 - **Is the outdated map evidence?** Here it is: the voice was given an old survey, and counts it as one faint witness that never fades.
 - **Are the motorists witnesses?** They only go where the voice sends them, so here the whole crowd counts as one witness. Otherwise they'd outvote every player.
+- **May repeating a true report build a record?** Here it does, by one check an hour. A driver who keeps reporting a busy dry road reaches a trust of 100, and then weighs as much as two newcomers, though they're still one witness. If that's "counting as two", a report could earn a check only when it changes the driver's story.
+- **May a liar take a lie back unpunished?** Here only the latest report is checked. So a driver can lure motorists in, report the road closed just before they complain, and be borne out. Over 25 hours of the game, that sank 234 motorists and left a trust of 100, where standing by the lie sank 34 and left 5. The voice could instead check the report that the motorists followed.
+- **When did a motorist sink?** Here the voice dates it from the complaint, up to 20 minutes late, and `why` does too. So it can contradict a driver who truly drove the road after it had reopened. It could be dated from the splash, and check only earlier reports.
+- **How many play at once, and how fast may they type?** Commands aren't paced, and `go`, `route` and `map` weigh every report in the valley. With 2,000 busy drivers the clock runs at about two thirds of its speed, and with 5,000 a reply can take 9 s. In a full valley, one name with 500 connections can delay everyone by seconds, and one connection that floods `report` keeps the disk busy. A pace for each name would curb the floods, but would limit bots too.
+- **Should unused names expire?** Here they never do, so one address could fill the valley for good in three weeks.
 
 ## Rules that must always hold
 1. The voice never peeks. What it believes depends only on the evidence that it has received, and on the time.
@@ -21,6 +26,7 @@
 - A van covers a kilometer a minute, and the truck half that. A vehicle that sets off on a dry road gets through, even if the road floods meanwhile.
 - In each minute, all the vans arrive before any is guided onward, and then the motorists move.
 - A van stops at the water, and the voice learns nothing from that. A player who continues loses 12 minutes, and the voice learns that they sank.
+- While a van is under way, `route`, `why` and `map` take it to be where it last set off from.
 - At the water's edge, `ford` and `continue` take the stretch that the van stopped at, even if the voice has since changed its mind. `go` asks it again.
 - The truck costs $15 a crossing. Where there's no dry way out, it costs no more than the driver has.
 - A stranded motorist tells the voice after 20 minutes, or when towed if that's sooner. After an hour the county recovers them, and nobody is paid.

@@ -64,7 +64,7 @@ That's proved of all the vans that arrive in a minute, and of each motorist's st
 
 **A name belongs to its key.**
 - A connection only runs an action under a name that it has just signed up for, or for which it gave a key with the right hash. A name's hash is never replaced or dropped.
-- A sign-up saves nothing until a key has been sent, and a player who is welcomed was sent the key that was saved. The network can still lose it on the way.
+- A sign-up saves nothing until a key has been sent, and if it succeeds, the key that was saved is the one that was sent. The network can still lose it on the way.
 
 The proofs take the store's word for how its tables behave. Nearly all are about calls that return, so they don't rule out a panic, which would abandon that change.
 
