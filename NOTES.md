@@ -8,7 +8,7 @@
 - **May a liar take a lie back unpunished?** Here only the latest report is checked. So a driver can lure motorists in, report the road closed just before they complain, and be borne out. Over 25 hours of the game, that sank 234 motorists and left a trust of 100, where standing by the lie sank 34 and left 5. The voice could instead check the report that the motorists followed.
 - **When did a motorist sink?** Here the voice dates it from the complaint, up to 20 minutes late, and `why` does too. So it can contradict a driver who truly drove the road after it had reopened. It could be dated from the splash, and check only earlier reports.
 - **How many play at once, and how fast may they type?** Commands aren't paced, and `go`, `route` and `map` weigh every report in the valley. With 2,000 busy drivers the clock runs at about two thirds of its speed, and with 5,000 a reply can take 9 s. In a full valley, one name with 500 connections can delay everyone by seconds, and one connection that floods `report` keeps the disk busy. A pace for each name would curb the floods, but would limit bots too.
-- **Should unused names expire?** Here they never do, so one address could fill the valley for good in three weeks.
+- **Should unused names expire?** Here they never do, so one address could fill the valley for good in three weeks. And a name stays taken if its key is lost on the way to the player, as it can be if the connection is reset just then. A name could be held only once its key has been typed back.
 
 ## Rules that must always hold
 1. The voice never peeks. What it believes depends only on the evidence that it has received, and on the time.
@@ -34,6 +34,6 @@
 - The radio announces the first motorist in the water on a stretch, and then every fourth. A client that falls more than 50 items behind misses the oldest, and news from before a login isn't shown.
 - The world runs whenever the server does, and a van finishes its journey after its player leaves. The world stands still while it can't be saved.
 - A name is 2 to 16 ASCII letters or digits, in either case. A lost key can't be recovered. Two connections under one name share one van.
-- The key is shown before the sign-up is saved, and "Welcome" confirms it. If the welcome never comes, either the key works or the name isn't the player's. The right key works however many wrong ones have come from its address.
+- The key is shown before the sign-up is saved, and "Welcome" confirms it. If the key comes but the welcome doesn't, either the key works or the name isn't the player's. The right key works however many wrong ones have come from its address.
 - There's room for 10,000 names, and an address may try 20 sign-ups an hour. A line may have 256 bytes. A connection is closed after 5 minutes of silence before sign-in, or an hour after it, and at once for a wrong key or a first line that isn't a command.
 - The server takes one connection for each 320 KB of its memory limit, and tells any more that the valley is full.

@@ -145,16 +145,37 @@ test "a sign-up that the disk can't vouch for still gives the player the key" {
   })
 }
 
-test "whatever fails, a name is only taken if its player has the key, and is once they're welcomed" {
+// Returns whether ann got a key and whether her name is taken, having checked both against the
+// reply.
+fn check_sign_up(first_reply: Str) -> (Bool, Bool) {
+  wait(10s)
+  reply = first_reply + receive("ann")  // A server that was paused answers late.
+  is_taken = send("rival", "new ann").contains("That name is taken.")
+  expect if reply.contains("Welcome, ann.") {
+    is_taken and login_line(reply) is not none
+  } else {
+    true
+  }
+
+  login = login_line(reply) else return (false, is_taken)
+  expect send("again", login).contains("Welcome back, ann.") == is_taken
+  (true, is_taken)
+}
+
+test "whatever fails, a sign-up is kept once it's welcomed, and its key works just if it was kept" {
   with_slow_server(() => {
     _ = receive("ann")
-    var reply = simulate(() => send("ann", "new ann"))
-    wait(10s)
-    reply += receive("ann")  // A server that was paused answers late.
+    _ = check_sign_up(simulate(() => send("ann", "new ann")))
+  })
+}
 
-    is_taken = send("rival", "new ann").contains("That name is taken.")
-    expect if reply.contains("Welcome, ann.") { is_taken } else { true }
-    expect send("again", login_line(reply) else "").contains("Welcome back, ann.") == is_taken
+// A power failure or an outage resets the connection, which can lose a key that's on its way.
+test "unless the network loses the key, a name is only taken if its player has it" {
+  with_slow_server(() => {
+    _ = receive("ann")
+    (has_key, is_taken) =
+      check_sign_up(simulate(except: [:power_loss, :outage], () => send("ann", "new ann")))
+    expect has_key or not is_taken
   })
 }
 
