@@ -59,3 +59,42 @@ test "a crossing that a motorist followed is contradicted, however its driver's 
   pass_until(edit state, 120)
   expect trust(state, "ann") == 35
 }
+
+type Age = Int where 1 <= it <= 59
+type Choice = Int where 0 <= it <= 4
+
+// Each list in `afterward` is what ann does in one minute.
+test "whatever I show afterward, a motorist who went in on my word contradicts me" (
+  by_truck: Bool,
+  age: Age,
+  afterward: List<List<Choice>>,
+) {
+  var state = at_the_pub()
+  if by_truck {
+    play_at(edit state, 70 - age - 10, "ann", "ford chapel")
+  } else {
+    play_at(edit state, 70 - age, "ann", "report chapel open")
+  }
+
+  splash_at(edit state, 70)
+  for choices in afterward.first_items(20) {
+    other_end = if state.driver("ann").place == :pub { "chapel" } else { "pub" }
+    lines: List<Text> = [
+      "report {other_end} closed",
+      "report {other_end} open",
+      "ford {other_end}",
+      "drive {other_end}\ncontinue",
+      "tow",
+    ]
+
+    for choice in choices {
+      for line in lines[choice].lines() { _ = play(edit state, "ann", line) }
+    }
+
+    pass(edit state, 1)
+  }
+
+  pass_until(edit state, 90)
+  expect verdicts(state, "ann")
+    == ["VOICE: Your evidence on chapel-pub was contradicted. My trust in you is 35."]
+}
