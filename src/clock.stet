@@ -14,7 +14,12 @@ pub fn tick(edit state: State, edit rng: Rng) {
   // The voice learns of each journey that ends, and of nothing else, wherever the water is.
   claim state.now == old state.now + 1
   claim lessons.explain(
-    lessons.of_minute((old state.drivers).entries(), old state.motorists, state.now),
+    lessons.of_minute(
+      (old state.drivers).entries(),
+      old state.motorists,
+      old state.splashes,
+      state.now,
+    ),
     old state.voice,
     state.voice,
     state.now,
@@ -27,7 +32,7 @@ pub fn tick(edit state: State, edit rng: Rng) {
 
   state.now += 1
   spec of_drivers = lessons.of_drivers(state.drivers.entries(), state.now)
-  spec of_crowd = lessons.of_motorists(state.motorists, state.now)
+  spec of_crowd = lessons.of_motorists(state.motorists, state.splashes, state.now)
   state.terrain.advance(state.now, edit rng)
   driving.advance(edit state)
   spec after_drivers = state.voice
@@ -41,6 +46,7 @@ pub fn tick(edit state: State, edit rng: Rng) {
     state.now,
   )
   spec after_crowd = state.voice
+  state.note_splashes()
   announce_changes_of_mind(edit state)
   if state.now % 60 == 0 { state.voice.forget_faded(state.now) }
   proof lessons.one_after_another(

@@ -126,8 +126,10 @@ fn check_legs_of_minute(before: State, after: State) {
         _ = voice.observe(:motorists, leg.stretch, true, now)
         check_leg(voice, taken, leg.to(), was.destination, now)
       }
-      :stranded(leg, since) if now == since + 20 =>
-        _ = voice.observe(:motorists, leg.stretch, false, now)
+      :stranded(leg, since) if now == since + 20 => {
+        vouchers = before.splashes.vouchers(leg.stretch, since) else panic("it wasn't noted")
+        _ = voice.hear_complaint(leg.stretch, vouchers, now)
+      }
       :stranded(_, since) if now == since + 60 => expect taken is none
       else => expect motorist == was
     }

@@ -129,7 +129,12 @@ spec fn explains(action: Action, name: Text, before: State, after: Voice) -> Boo
     :report(to, is_open) => atlas.leg_between(place, to) is some(leg)
       and lessons.explain([:report(name, leg.stretch, is_open)], before.voice, after, before.now)
     :tow => towing.next_in_line(before.motorists, place) is some(motorist)
-      and lessons.explain(lessons.of_rescue(motorist, before.now), before.voice, after, before.now)
+      and lessons.explain(
+        lessons.of_rescue(motorist, before.splashes, before.now),
+        before.voice,
+        after,
+        before.now,
+      )
     else => identical(after, before.voice)
   }
 }

@@ -126,44 +126,63 @@ pub fn Dossier.file(edit self, witness: Witness, finding: Finding, now: Minute) 
   @reports[witness] = Report { finding, at: now, checked_at }
 }
 
-fn Report.is_due_a_check(self, now: Minute) -> Bool {
+// Whether this report said open at a splash, and was under an hour old. In each minute the vans
+// arrive before the motorists move, and what drivers type comes afterward.
+fn Report.vouches_at(self, splash: Minute) -> Bool {
+  came_first = @at < splash or (@at == splash and @finding.is_journey)
+  @finding.is_open and came_first and splash - @at < checking_period
+}
+
+// The drivers on whose word a motorist went in at `splash`, going by the reports on file.
+pub fn Dossier.vouchers(self, splash: Minute) -> Set<Text> {
+  var names = Set<Text>()
+  for witness, report in @reports {
+    if witness is :driver(name) and report.vouches_at(splash) { names.add(name) }
+  }
+
+  names
+}
+
+// What the drivers' reports are checked against.
+pub type Outcome = journey(traveler: Witness, got_through: Bool) | complaint(vouchers: Set<Text>)
+
+// Whether the outcome bears out this driver's report, or none if it doesn't check them.
+fn Report.judge(self, name: Str, outcome: Outcome, now: Minute) -> Bool? {
+  if @checked_at is some(at) and now - at < checking_period { return none }
   is_recent = now - @at < checking_period
-  is_recent and (@checked_at is not some(at) or now - at >= checking_period)
+  match outcome {
+    :journey(:driver(traveler), _) if traveler == name => none
+    :journey(_, got_through) if is_recent => @finding.is_open == got_through
+    :complaint(vouchers) if vouchers.has(name) => false
+    :complaint(_) if is_recent => not @finding.is_open
+    else => none
+  }
 }
 
-// Whether a journey now bears out this witness's report. It's none unless they're a driver other
-// than the traveler, who has reported within the hour, and hasn't been checked here within the
-// hour.
-pub spec fn Report.verdict(
-  self,
-  witness: Witness,
-  traveler: Witness,
-  is_open: Bool,
-  now: Minute,
-) -> Bool? {
-  if witness is :motorists or witness == traveler or now >= @at + 60 { return none }
+// Whether an outcome now bears out this witness. Only a driver is checked, and only if they haven't
+// been checked here within the hour.
+pub spec fn Report.verdict(self, witness: Witness, outcome: Outcome, now: Minute) -> Bool? {
+  :driver(name) = witness else return none
   if @checked_at is some(at) and now < at + 60 { return none }
-  @finding.is_open == is_open
+  match outcome {
+    :journey(traveler, got_through) => {
+      if witness == traveler or now >= @at + 60 { return none }
+      @finding.is_open == got_through
+    }
+    :complaint(vouchers) => {
+      if vouchers.has(name) { return false }
+      if now >= @at + 60 { return none }
+      not @finding.is_open
+    }
+  }
 }
 
-pub spec fn Dossier.verdict_on(
-  self,
-  witness: Witness,
-  traveler: Witness,
-  is_open: Bool,
-  now: Minute,
-) -> Bool? {
-  (try @reports.get(witness)).verdict(witness, traveler, is_open, now)
+pub spec fn Dossier.verdict_on(self, witness: Witness, outcome: Outcome, now: Minute) -> Bool? {
+  (try @reports.get(witness)).verdict(witness, outcome, now)
 }
 
-// Checks other drivers' recent reports against a traveler's journey. Returns each driver who was
-// checked, and whether they were borne out.
-pub fn Dossier.check_against(
-  edit self,
-  traveler: Witness,
-  is_open: Bool,
-  now: Minute,
-) -> List<(Text, Bool)> {
+// Returns each driver whom the outcome checks, and whether they were borne out.
+pub fn Dossier.check_against(edit self, outcome: Outcome, now: Minute) -> List<(Text, Bool)> {
   // Checking adds no report, and alters nobody's story or its date.
   claim every witness: Witness { @story_of(witness) == (old self).story_of(witness) }
 
@@ -171,11 +190,11 @@ pub fn Dossier.check_against(
   claim result.all_distinct(verdict => verdict.0)
   claim every name: Text, was_right: Bool {
     result.has((name, was_right))
-      == ((old self).verdict_on(:driver(name), traveler, is_open, now) == was_right)
+      == ((old self).verdict_on(:driver(name), outcome, now) == was_right)
   }
 
   claim every witness: Witness {
-    if (old self).verdict_on(witness, traveler, is_open, now) is none {
+    if (old self).verdict_on(witness, outcome, now) is none {
       @last_check_of(witness) == (old self).last_check_of(witness)
     } else {
       @last_check_of(witness) == now
@@ -188,12 +207,12 @@ pub fn Dossier.check_against(
     invariant every name: Text, was_right: Bool {
       verdicts.has((name, was_right))
         == (not _rest.has(:driver(name))
-          and (old self).verdict_on(:driver(name), traveler, is_open, now) == was_right)
+          and (old self).verdict_on(:driver(name), outcome, now) == was_right)
     }
 
-    if report.is_due_a_check(now) and witness != traveler and witness is :driver(name) {
+    if witness is :driver(name) and report.judge(name, outcome, now) is some(was_right) {
       report.checked_at = now
-      verdicts.push((name, report.finding.is_open == is_open))
+      verdicts.push((name, was_right))
     }
   }
 

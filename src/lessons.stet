@@ -2,16 +2,27 @@
 // terrain, and none of it runs in the game.
 import ./atlas { Stretch }
 import ./drivers { Driver, Task }
-import ./evidence { Minute, Report, Witness }
+import ./evidence { Minute, Outcome, Report, Witness }
 import ./motorists { Motorist }
+import ./splashes { Splashes }
 import ./voice { Voice }
 
 pub type Lesson =
   | report(name: Text, stretch: Stretch, is_open: Bool)
   | journey(traveler: Witness, stretch: Stretch, got_through: Bool)
+  | complaint(stretch: Stretch, vouchers: Set<Text>)
   | fading
 
 // ## What a lesson does
+
+spec fn checked(held: Report?, witness: Witness, outcome: Outcome, now: Minute) -> Report? {
+  report = try held
+  if report.verdict(witness, outcome, now) is none {
+    report
+  } else {
+    Report { ..report, checked_at: now }
+  }
+}
 
 // What one lesson makes of this witness's report on this stretch.
 spec fn revised(
@@ -30,12 +41,13 @@ spec fn revised(
       Report { finding: if got_through { :got_through } else { :sank }, at: now, checked_at }
     }
     :journey(traveler, there, got_through) if there == stretch => {
-      report = try held
-      if report.verdict(witness, traveler, got_through, now) is none {
-        report
-      } else {
-        Report { ..report, checked_at: now }
-      }
+      checked(held, witness, :journey(traveler, got_through), now)
+    }
+    :complaint(there, _) if there == stretch and witness is :motorists => {
+      Report { finding: :sank, at: now, checked_at }
+    }
+    :complaint(there, vouchers) if there == stretch => {
+      checked(held, witness, :complaint(vouchers), now)
     }
     :fading if held is some(report) and now >= report.at + 360 => none
     else => held
@@ -63,9 +75,14 @@ spec fn record_after(lessons: [Lesson], voice: Voice, name: Text, now: Minute) -
   last = lessons.last() else return voice.record(name).history()
   earlier = lessons[..lessons.size - 1]
   checks = record_after(earlier, voice, name, now)
-  :journey(traveler, stretch, got_through) = last else return checks
+  (stretch, outcome) = match last {
+    :journey(traveler, there, got_through) => (there, Outcome.journey(traveler, got_through))
+    :complaint(there, vouchers) => (there, Outcome.complaint(vouchers))
+    else => return checks
+  }
+
   report = report_after(earlier, voice, :driver(name), stretch, now) else return checks
-  was_right = report.verdict(:driver(name), traveler, got_through, now) else return checks
+  was_right = report.verdict(:driver(name), outcome, now) else return checks
   evidence.with_latest(checks, was_right)
 }
 
@@ -122,11 +139,16 @@ pub spec fn of_task(name: Text, task: Task) -> [Lesson] {
   }
 }
 
+pub spec fn of_complaint(stretch: Stretch, splash: Minute, splashes: Splashes) -> [Lesson] {
+  vouchers = splashes.vouchers(stretch, splash) else return []
+  [:complaint(stretch, vouchers)]
+}
+
 // A motorist either arrives, or complains after 20 minutes in the water.
-pub spec fn of_motorist(motorist: Motorist, now: Minute) -> [Lesson] {
+pub spec fn of_motorist(motorist: Motorist, splashes: Splashes, now: Minute) -> [Lesson] {
   match motorist.progress {
     :driving(leg, until) if until <= now => [:journey(:motorists, leg.stretch, true)]
-    :stranded(leg, since) if now == since + 20 => [:journey(:motorists, leg.stretch, false)]
+    :stranded(leg, since) if now == since + 20 => of_complaint(leg.stretch, since, splashes)
     else => []
   }
 }
@@ -141,13 +163,18 @@ pub spec fn of_tasks(tasks: [(Text, Task)]) -> [Lesson] {
   tasks.flat_map(((name, task)) => of_task(name, task))
 }
 
-pub spec fn of_motorists(motorists: [Motorist], now: Minute) -> [Lesson] {
-  motorists.flat_map(motorist => of_motorist(motorist, now))
+pub spec fn of_motorists(motorists: [Motorist], splashes: Splashes, now: Minute) -> [Lesson] {
+  motorists.flat_map(motorist => of_motorist(motorist, splashes, now))
 }
 
 // All that the voice learns in the minute that ends at `now`, given who was where before it.
-pub spec fn of_minute(drivers: [(Text, Driver)], motorists: [Motorist], now: Minute) -> [Lesson] {
-  of_drivers(drivers, now) + of_motorists(motorists, now) + of_hour(now)
+pub spec fn of_minute(
+  drivers: [(Text, Driver)],
+  motorists: [Motorist],
+  splashes: Splashes,
+  now: Minute,
+) -> [Lesson] {
+  of_drivers(drivers, now) + of_motorists(motorists, splashes, now) + of_hour(now)
 }
 
 pub spec fn of_hour(now: Minute) -> [Lesson] {
@@ -155,9 +182,9 @@ pub spec fn of_hour(now: Minute) -> [Lesson] {
 }
 
 // A motorist who is towed before they've complained does so at once.
-pub spec fn of_rescue(motorist: Motorist, now: Minute) -> [Lesson] {
+pub spec fn of_rescue(motorist: Motorist, splashes: Splashes, now: Minute) -> [Lesson] {
   if motorist.progress is :stranded(leg, since) and now < since + 20 {
-    [:journey(:motorists, leg.stretch, false)]
+    of_complaint(leg.stretch, since, splashes)
   } else {
     []
   }

@@ -6,6 +6,7 @@ import net
 import system
 import tasks
 import server/listener
+import server/rules
 import server/saved_state
 import ./clock
 import ./commands
@@ -44,6 +45,8 @@ fn main() {
   options = cli.read<Options>("lake")
   data: Path = options.data?.path() else "data"
   with saved_state.Store = database.open_in(data, saved_state.Options {}) {
+    // A world from an older release may have motorists in the lake whose splashes aren't noted.
+    database.change(rules.no_caller(), (state, _) => state.note_splashes())
     database.upkeep().run(() => run_listener(options))
   }
 }

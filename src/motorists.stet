@@ -9,6 +9,9 @@ const names: List<Text> = [
   "Councillor Stubbs", "Mrs Tran", "Mr Underhill", "Dr Varga", "Old Wilf", "Ms Yilmaz",
 ]
 
+// A stranded motorist waits this long for further instructions, and only then tells the voice.
+pub const minutes_to_complain = 20
+
 pub type Progress =
   | resting(until: Minute)
   | driving(leg: Leg, until: Minute)

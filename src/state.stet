@@ -9,6 +9,7 @@ import ./evidence { Minute, Witness }
 import ./lessons
 import ./motorists { Motorist }
 import ./news { News }
+import ./splashes { Splashes }
 import ./terrain { Terrain }
 import ./voice { Voice }
 
@@ -19,6 +20,7 @@ pub data State {
   accounts: Accounts = Accounts.new(),
   drivers: store.Table<Text, Driver> = store.Table(),
   motorists: List<Motorist> = motorists.crowd(),
+  splashes: Splashes = Splashes.new(),
   news: News = News.new(),
 
   // The roads that the radio last said the voice believes in.
@@ -58,7 +60,7 @@ pub State is saved_state.Stored {
 pub spec fn State.is_a_minute_after(self, before: State) -> Bool {
   @now == before.now + 1
     and lessons.explain(
-      lessons.of_minute(before.drivers.entries(), before.motorists, @now),
+      lessons.of_minute(before.drivers.entries(), before.motorists, before.splashes, @now),
       before.voice,
       @voice,
       @now,
@@ -91,7 +93,7 @@ pub proof fn State.heard_one_report(
 
 pub spec fn State.has_one_complaint_since(self, before: State) -> Bool {
   any motorist in before.motorists {
-    lessons.explain(lessons.of_rescue(motorist, @now), before.voice, @voice, @now)
+    lessons.explain(lessons.of_rescue(motorist, before.splashes, @now), before.voice, @voice, @now)
   }
 }
 
@@ -136,7 +138,26 @@ pub fn State.record_journey(edit self, traveler: Witness, stretch: Stretch, got_
   claim lessons.explain([:journey(traveler, stretch, got_through)], old @voice, @voice, @now)
   claim identical(self, State { ..old self, voice: @voice, news: @news })
 
-  for (name, was_right) in @voice.observe(traveler, stretch, got_through, @now) {
+  verdicts = @voice.observe(traveler, stretch, got_through, @now)
+  @tell_verdicts(stretch, verdicts)
+}
+
+pub fn State.note_splashes(edit self) { @splashes.catch_up(@motorists, @voice, @now) }
+
+// Gives the voice the complaint of a motorist who went in at `splash`, and tells each driver whom
+// it checks.
+pub fn State.record_complaint(edit self, stretch: Stretch, splash: Minute) {
+  claim lessons.explain(lessons.of_complaint(stretch, splash, @splashes), old @voice, @voice, @now)
+  claim identical(self, State { ..old self, voice: @voice, news: @news })
+
+  vouchers = @splashes.vouchers(stretch, splash)
+    else panic("a splash is noted in its own minute, or else as the server starts")
+  verdicts = @voice.hear_complaint(stretch, vouchers, @now)
+  @tell_verdicts(stretch, verdicts)
+}
+
+fn State.tell_verdicts(edit self, stretch: Stretch, verdicts: [(Text, Bool)]) {
+  for (name, was_right) in verdicts {
     verdict = if was_right { "was borne out" } else { "was contradicted" }
     trust = @voice.record(name).trust()
     @news.tell(

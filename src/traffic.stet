@@ -3,11 +3,8 @@
 import random { Rng }
 import ./atlas { Leg, Place }
 import ./lessons
-import ./motorists { Motorist }
+import ./motorists { minutes_to_complain, Motorist }
 import ./state { State }
-
-// A stranded motorist waits this long for further instructions, and only then tells the voice.
-const minutes_to_complain = 20
 
 const minutes_to_wrecker = 60
 
@@ -15,7 +12,7 @@ const minutes_to_dry_out = 10
 
 pub fn advance(edit state: State, edit rng: Rng) {
   claim lessons.explain(
-    lessons.of_motorists(old state.motorists, state.now),
+    lessons.of_motorists(old state.motorists, state.splashes, state.now),
     old state.voice,
     state.voice,
     state.now,
@@ -30,7 +27,7 @@ pub fn advance(edit state: State, edit rng: Rng) {
   for i in 0..state.motorists.size {
     // So far, the voice has learned just from the motorists who have moved.
     invariant lessons.explain(
-      lessons.of_motorists((old state.motorists)[..i], state.now),
+      lessons.of_motorists((old state.motorists)[..i], state.splashes, state.now),
       old state.voice,
       state.voice,
       state.now,
@@ -41,8 +38,8 @@ pub fn advance(edit state: State, edit rng: Rng) {
     move(edit state, edit motorist, edit rng)
     state.motorists[i] = motorist
     proof lessons.one_after_another(
-      lessons.of_motorists((old state.motorists)[..i], state.now),
-      lessons.of_motorist((old state.motorists)[i], state.now),
+      lessons.of_motorists((old state.motorists)[..i], state.splashes, state.now),
+      lessons.of_motorist((old state.motorists)[i], state.splashes, state.now),
       old state.voice,
       between,
       state.voice,
@@ -80,7 +77,7 @@ fn move(edit state: State, edit motorist: Motorist, edit rng: Rng) {
   }
 
   claim lessons.explain(
-    lessons.of_motorist(old motorist, state.now),
+    lessons.of_motorist(old motorist, state.splashes, state.now),
     old state.voice,
     state.voice,
     state.now,
@@ -99,7 +96,7 @@ fn move(edit state: State, edit motorist: Motorist, edit rng: Rng) {
       obey_voice(edit state, edit motorist, edit rng)
     }
     :stranded(leg, since) => if state.now - since == minutes_to_complain {
-      state.record_journey(:motorists, leg.stretch, false)
+      state.record_complaint(leg.stretch, since)
     } else if state.now - since >= minutes_to_wrecker {
       motorist.progress = :resting(state.now + minutes_to_dry_out)
     }
@@ -134,16 +131,14 @@ fn obey_voice(edit state: State, edit motorist: Motorist, edit rng: Rng) {
 // Puts a stranded motorist ashore. One who hasn't yet complained to the voice does so now.
 pub fn rescue(edit state: State, at: Size, shore: Place) {
   claim lessons.explain(
-    lessons.of_rescue((old state.motorists)[at], state.now),
+    lessons.of_rescue((old state.motorists)[at], state.splashes, state.now),
     old state.voice,
     state.voice,
     state.now,
   )
 
   :stranded(leg, since) = state.motorists[at].progress else panic("only the stranded are rescued")
-  if state.now - since < minutes_to_complain {
-    state.record_journey(:motorists, leg.stretch, false)
-  }
+  if state.now - since < minutes_to_complain { state.record_complaint(leg.stretch, since) }
 
   state.motorists[at].place = shore
   state.motorists[at].progress = :resting(state.now + minutes_to_dry_out)

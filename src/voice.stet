@@ -109,7 +109,8 @@ pub fn Voice.observe(
 
   // A driver who is due a check gets just one, and every other record stays as it was.
   claim every name: Text {
-    match (old self).dossier(stretch).verdict_on(:driver(name), traveler, got_through, now) {
+    match (old self).dossier(stretch)
+        .verdict_on(:driver(name), :journey(traveler, got_through), now) {
       some(was_right) => @record(name) == (old self).record(name).with_check(was_right)
       none => @record(name) == (old self).record(name)
     }
@@ -117,7 +118,8 @@ pub fn Voice.observe(
 
   // The time of each check is noted, so no other journey here can check them for an hour.
   claim every witness: Witness {
-    if (old self).dossier(stretch).verdict_on(witness, traveler, got_through, now) is none {
+    if (old self).dossier(stretch).verdict_on(witness, :journey(traveler, got_through), now)
+        is none {
       @dossier(stretch).last_check_of(witness) == (old self).dossier(stretch).last_check_of(witness)
     } else {
       @dossier(stretch).last_check_of(witness) == now
@@ -128,20 +130,42 @@ pub fn Voice.observe(
   claim result.all_distinct(verdict => verdict.0)
   claim every name: Text, was_right: Bool {
     result.has((name, was_right))
-      == ((old self).dossier(stretch).verdict_on(:driver(name), traveler, got_through, now)
+      == ((old self).dossier(stretch)
+          .verdict_on(:driver(name), :journey(traveler, got_through), now)
         == was_right)
   }
 
   // A dossier can hold a report from every driver, so it's edited in place.
   if not @dossiers.has(stretch.name) { @dossiers.put(stretch.name, Dossier.new()) }
   edit dossier = @dossiers.get_to_edit(stretch.name) else panic("it was just added")
-  verdicts = dossier.check_against(traveler, got_through, now)
+  verdicts = dossier.check_against(:journey(traveler, got_through), now)
   dossier.file(traveler, if got_through { :got_through } else { :sank }, now)
   prove @dossiers.differs_only_at(old @dossiers, stretch.name)
   prove every other: Stretch {
     other == stretch or identical(@dossiers.row(other.name), (old @dossiers).row(other.name))
   }
 
+  @add_to_records(verdicts)
+  verdicts
+}
+
+// Notes that a motorist sank on the word of `vouchers`. Returns each driver who was checked, and
+// whether they were borne out.
+pub fn Voice.hear_complaint(
+  edit self,
+  stretch: Stretch,
+  vouchers: Set<Text>,
+  now: Minute,
+) -> List<(Text, Bool)> {
+  if not @dossiers.has(stretch.name) { @dossiers.put(stretch.name, Dossier.new()) }
+  edit dossier = @dossiers.get_to_edit(stretch.name) else panic("it was just added")
+  verdicts = dossier.check_against(:complaint(vouchers), now)
+  dossier.file(:motorists, :sank, now)
+  @add_to_records(verdicts)
+  verdicts
+}
+
+fn Voice.add_to_records(edit self, verdicts: [(Text, Bool)]) {
   for done, (name, was_right) in verdicts {
     invariant every i in 0..done {
       @record(verdicts[i].0) == (old self).record(verdicts[i].0).with_check(verdicts[i].1)
@@ -154,8 +178,6 @@ pub fn Voice.observe(
 
     @records.put(name, @record(name).with_check(was_right))
   }
-
-  verdicts
 }
 
 pub fn Voice.forget_faded(edit self, now: Minute) {
