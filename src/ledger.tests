@@ -1,0 +1,148 @@
+// A slow model of who is checked and what the motorists have shown. It keeps all the evidence ever
+// given, in order, and looks back through it at each complaint.
+import random { Rng }
+import ./atlas { Place, Stretch }
+import ./clock
+import ./evidence { Witness }
+import ./helpers { crowded_world, likely_line, play, players }
+import ./state { State }
+import ./terrain { Level, Terrain }
+
+// `began` is when the traveler set off or went in.
+data Entry { witness: Witness, stretch: Stretch, is_open: Bool, at: Int, began: Int }
+
+data Check { name: Text, stretch: Stretch, was_right: Bool, at: Int }
+
+data Ledger {
+  entries: List<Entry> = [],
+  checks: List<Check> = [],
+
+  // For each motorist, when they last set off or went in, and how many entries there were then.
+  departures: Map<Text, (Int, Int)> = Map(),
+}
+
+fn latest(entries: [Entry], witness: Witness, stretch: Stretch) -> Entry? {
+  entries.last_where(entry => entry.witness == witness and entry.stretch == stretch)
+}
+
+fn Ledger.check(edit self, name: Str, stretch: Stretch, was_right: Bool, now: Int) {
+  if not @checks.any(one => one.name == name and one.stretch == stretch and now - one.at < 60) {
+    @checks.push(Check { name, stretch, was_right, at: now })
+  }
+}
+
+fn Ledger.journey(edit self, journey: Entry) {
+  for name in players {
+    word = latest(@entries, :driver(name), journey.stretch) else continue
+    if word.witness != journey.witness and journey.at - word.at < 60 {
+      @check(name, journey.stretch, word.is_open == journey.is_open, journey.at)
+    }
+  }
+
+  @entries.push(journey)
+}
+
+fn Ledger.complaint(edit self, motorist: Str, stretch: Stretch, now: Int) {
+  (splash, entries_then) = @departures[motorist]
+  for name in players {
+    then = latest(@entries[..entries_then], :driver(name), stretch)
+    since = latest(@entries, :driver(name), stretch)
+    if then is some(word) and word.is_open and splash - word.at < 60 {
+      @check(name, stretch, false, now)
+    } else if since is some(word) and not word.is_open and now - word.at < 60 {
+      @check(name, stretch, true, now)
+    }
+  }
+
+  if latest(@entries, :motorists, stretch) is some(held) and held.began > splash { return }
+  @entries.push(Entry { witness: :motorists, stretch, is_open: false, at: splash, began: splash })
+}
+
+fn Ledger.watch_command(edit self, edit state: State, name: Str, line: Str) {
+  (motorists, now) = (copy state.motorists, state.now)
+  reply = play(edit state, name, line)
+  if line.words().list() is ["report", word, finding] and reply.starts_with("VOICE") {
+    leg = atlas.legs_from(state.driver(name).place).first_where(way => way.to().name == word)
+      else panic("no such way: {line}")
+    is_open = finding == "open"
+    @entries.push(Entry {
+      witness: :driver(name),
+      stretch: leg.stretch,
+      is_open,
+      at: now,
+      began: now,
+    })
+  }
+
+  for i, was in motorists {
+    if was != state.motorists[i] and was.progress is :stranded(leg, since) and now - since < 20 {
+      @complaint(was.name, leg.stretch, now)
+    }
+  }
+}
+
+fn Ledger.watch_minute(edit self, edit state: State, edit rng: Rng) {
+  before = copy state
+  clock.tick(edit state, edit rng)
+  now = state.now
+  for name in players {
+    :busy(task, until) = before.driver(name).activity else continue
+    if until == now and task is :driving(leg) | :fording(leg) | :sinking(leg) {
+      is_open = task is not :sinking(_)
+      @journey(Entry { witness: :driver(name), stretch: leg.stretch, is_open, at: now, began: now })
+    }
+  }
+
+  for i, was in before.motorists {
+    match was.progress {
+      :driving(leg, until) if until == now => {
+        began = @departures[was.name].0
+        @journey(Entry { witness: :motorists, stretch: leg.stretch, is_open: true, at: now, began })
+      }
+      :stranded(leg, since) if now == since + 20 => @complaint(was.name, leg.stretch, now)
+      else => {}
+    }
+
+    if was != state.motorists[i] { @departures[was.name] = (now, @entries.size) }
+  }
+}
+
+fn Ledger.compare(self, state: State) {
+  for name in players {
+    checks = @checks.filter(one => one.name == name)
+    record = state.voice.record(name)
+    expect record.borne_out() == checks.last_items(10).count(one => one.was_right)
+    expect record.contradicted() == checks.last_items(10).count(one => not one.was_right)
+  }
+
+  for stretch in Stretch.all {
+    shown = state.voice.dossier(stretch).reports
+      .get(:motorists)
+      .map(one => (one.finding.is_open, Int(one.at)))
+    expect shown == latest(@entries, :motorists, stretch).map(one => (one.is_open, one.at))
+  }
+}
+
+test "in any game, the drivers' records and the motorists' evidence are as the ledger has them" (
+  start: Place,
+  level: Level,
+  seed: Int,
+) {
+  var state = crowded_world(start, level), rng = random.new(seed), ledger = Ledger {}
+  for _ in 0..150 {
+    for _ in 0..3 {
+      name = players[rng.below(players.size)]
+      line = likely_line(state.driver(name).place, edit rng)
+
+      // Ann stays where she is, so that her story often changes between a splash and its complaint.
+      if name != "ann" or line == "tow" or line.starts_with("report") {
+        ledger.watch_command(edit state, name, line)
+      }
+    }
+
+    // The water jumps about, so that roads often reopen in that time too.
+    if rng.below(8) == 0 { state.terrain = Terrain.new(rng.below(101), rng.below(101)) }
+    ledger.watch_minute(edit state, edit rng)
+    ledger.compare(state)
+  }
+}
