@@ -128,7 +128,7 @@ fn check_legs_of_minute(before: State, after: State) {
       }
       :stranded(leg, since) if now == since + 20 => {
         vouchers = before.splashes.vouchers(leg.stretch, since) else panic("it wasn't noted")
-        _ = voice.hear_complaint(leg.stretch, vouchers, now)
+        _ = voice.hear_complaint(leg.stretch, since, vouchers, now)
       }
       :stranded(_, since) if now == since + 60 => expect taken is none
       else => expect motorist == was

@@ -1,5 +1,6 @@
 // Reports, the witnesses who make them, and how much each one weighs.
 import server/store
+import ./atlas { Km }
 
 // Game time, counted from when the world began.
 pub type Minute = Size
@@ -114,8 +115,8 @@ pub spec fn Dossier.last_check_of(self, witness: Witness) -> Minute? {
   (try @reports.get(witness)).checked_at
 }
 
-pub fn Dossier.file(edit self, witness: Witness, finding: Finding, now: Minute) {
-  claim @reports.get(witness) is some(report) and report.finding == finding and report.at == now
+pub fn Dossier.file(edit self, witness: Witness, finding: Finding, at: Minute) {
+  claim @reports.get(witness) is some(report) and report.finding == finding and report.at == at
   claim @last_check_of(witness) == (old self).last_check_of(witness)
   claim every other: Witness {
     other == witness or @reports.get(other) == (old @reports).get(other)
@@ -123,7 +124,18 @@ pub fn Dossier.file(edit self, witness: Witness, finding: Finding, now: Minute) 
 
   // The time of the last check is kept, or repeating a report would get it checked again.
   checked_at = if @reports.get(witness) is some(earlier) { earlier.checked_at } else { none }
-  @reports[witness] = Report { finding, at: now, checked_at }
+  @reports[witness] = Report { finding, at, checked_at }
+}
+
+// Files a motorist's sinking on a stretch of this length, unless the motorists' evidence is from
+// one who set off or went in later. They cover a kilometer a minute.
+pub fn Dossier.file_splash(edit self, splash: Minute, km: Km) {
+  if @reports.get(:motorists) is some(held) {
+    began = if held.finding is :got_through { held.at - km } else { held.at }
+    if began > splash { return }
+  }
+
+  @file(:motorists, :sank, splash)
 }
 
 // Whether this report said open at a splash, and was under an hour old. In each minute the vans
@@ -154,7 +166,7 @@ fn Report.judge(self, name: Str, outcome: Outcome, now: Minute) -> Bool? {
     :journey(:driver(traveler), _) if traveler == name => none
     :journey(_, got_through) if is_recent => @finding.is_open == got_through
     :complaint(vouchers) if vouchers.has(name) => false
-    :complaint(_) if is_recent => not @finding.is_open
+    :complaint(_) if is_recent and not @finding.is_open => true
     else => none
   }
 }
@@ -171,8 +183,8 @@ pub spec fn Report.verdict(self, witness: Witness, outcome: Outcome, now: Minute
     }
     :complaint(vouchers) => {
       if vouchers.has(name) { return false }
-      if now >= @at + 60 { return none }
-      not @finding.is_open
+      if @finding.is_open or now >= @at + 60 { return none }
+      true
     }
   }
 }

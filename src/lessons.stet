@@ -10,7 +10,7 @@ import ./voice { Voice }
 pub type Lesson =
   | report(name: Text, stretch: Stretch, is_open: Bool)
   | journey(traveler: Witness, stretch: Stretch, got_through: Bool)
-  | complaint(stretch: Stretch, vouchers: Set<Text>)
+  | complaint(stretch: Stretch, splash: Minute, vouchers: Set<Text>)
   | fading
 
 // ## What a lesson does
@@ -22,6 +22,11 @@ spec fn checked(held: Report?, witness: Witness, outcome: Outcome, now: Minute) 
   } else {
     Report { ..report, checked_at: now }
   }
+}
+
+// Whether the motorist who gave this report set off, or went in, after the splash.
+spec fn began_after(report: Report, stretch: Stretch, splash: Minute) -> Bool {
+  report.at > splash + if report.finding is :got_through { stretch.km } else { 0 }
 }
 
 // What one lesson makes of this witness's report on this stretch.
@@ -43,10 +48,11 @@ spec fn revised(
     :journey(traveler, there, got_through) if there == stretch => {
       checked(held, witness, :journey(traveler, got_through), now)
     }
-    :complaint(there, _) if there == stretch and witness is :motorists => {
-      Report { finding: :sank, at: now, checked_at }
+    :complaint(there, splash, _) if there == stretch and witness is :motorists => {
+      if held is some(report) and began_after(report, stretch, splash) { return report }
+      Report { finding: :sank, at: splash, checked_at }
     }
-    :complaint(there, vouchers) if there == stretch => {
+    :complaint(there, _, vouchers) if there == stretch => {
       checked(held, witness, :complaint(vouchers), now)
     }
     :fading if held is some(report) and now >= report.at + 360 => none
@@ -77,7 +83,7 @@ spec fn record_after(lessons: [Lesson], voice: Voice, name: Text, now: Minute) -
   checks = record_after(earlier, voice, name, now)
   (stretch, outcome) = match last {
     :journey(traveler, there, got_through) => (there, Outcome.journey(traveler, got_through))
-    :complaint(there, vouchers) => (there, Outcome.complaint(vouchers))
+    :complaint(there, _, vouchers) => (there, Outcome.complaint(vouchers))
     else => return checks
   }
 
@@ -141,7 +147,7 @@ pub spec fn of_task(name: Text, task: Task) -> [Lesson] {
 
 pub spec fn of_complaint(stretch: Stretch, splash: Minute, splashes: Splashes) -> [Lesson] {
   vouchers = splashes.vouchers(stretch, splash) else return []
-  [:complaint(stretch, vouchers)]
+  [:complaint(stretch, splash, vouchers)]
 }
 
 // A motorist either arrives, or complains after 20 minutes in the water.

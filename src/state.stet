@@ -152,7 +152,7 @@ pub fn State.record_complaint(edit self, stretch: Stretch, splash: Minute) {
 
   vouchers = @splashes.vouchers(stretch, splash)
     else panic("a splash is noted in its own minute, or else as the server starts")
-  verdicts = @voice.hear_complaint(stretch, vouchers, @now)
+  verdicts = @voice.hear_complaint(stretch, splash, vouchers, @now)
   @tell_verdicts(stretch, verdicts)
 }
 

@@ -36,8 +36,10 @@ test "a tow has to be nearby, and takes time" {
 test "a motorist complains once, however soon or late the tow comes" {
   minutes = each(0, 19, 20, 21, 59)
   var state = after_a_splash(:village)
+  _ = play(edit state, "bo", "report pub closed")
   pass(edit state, minutes)
   _ = play(edit state, "ann", "tow")
   report = state.voice.dossier(:village_pub).reports[:motorists]
-  expect report.finding == :sank and report.at == 1 + min(minutes, 20)
+  expect report.finding == :sank and report.at == 1
+  expect state.voice.dossier(:village_pub).reports[:driver("bo")].checked_at == 1 + min(minutes, 20)
 }

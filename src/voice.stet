@@ -149,18 +149,19 @@ pub fn Voice.observe(
   verdicts
 }
 
-// Notes that a motorist sank on the word of `vouchers`. Returns each driver who was checked, and
-// whether they were borne out.
+// Notes that a motorist went in at `splash`, on the word of `vouchers`. Returns each driver who was
+// checked, and whether they were borne out.
 pub fn Voice.hear_complaint(
   edit self,
   stretch: Stretch,
+  splash: Minute,
   vouchers: Set<Text>,
   now: Minute,
 ) -> List<(Text, Bool)> {
   if not @dossiers.has(stretch.name) { @dossiers.put(stretch.name, Dossier.new()) }
   edit dossier = @dossiers.get_to_edit(stretch.name) else panic("it was just added")
   verdicts = dossier.check_against(:complaint(vouchers), now)
-  dossier.file(:motorists, :sank, now)
+  dossier.file_splash(splash, stretch.km)
   @add_to_records(verdicts)
   verdicts
 }
