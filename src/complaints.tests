@@ -1,8 +1,10 @@
 // Whom a stranded motorist's complaint checks, and what it shows the voice.
+import random
 import ./accounts { Name }
 import ./atlas { Stretch }
-import ./helpers { add_motorist, news_for, pass, play, world_at }
+import ./helpers { add_motorist, likely_line, news_for, pass, play, players, world_at }
 import ./speech
+import ./splashes { Splashes }
 import ./state { State }
 import ./terrain { Level, Terrain }
 
@@ -227,4 +229,33 @@ test "whatever I show afterward, a motorist who went in on my word contradicts m
   pass_until(edit state, 90)
   expect verdicts(state, "ann")
     == ["VOICE: Your evidence on chapel-pub was contradicted. My trust in you is 35."]
+}
+
+test "until a motorist complains, the voice is just as it would be with them still on the road" (
+  seed: Int,
+) {
+  var state = at_the_pub(), rng = random.new(seed)
+  play_at(edit state, 0, "ann", "report chapel open")
+  splash_at(edit state, 5)
+  var twin = copy state
+  :stranded(leg, _) = state.motorists[0].progress else panic("they've just gone in")
+  twin.motorists[0].progress = :driving(leg, 100)
+  twin.splashes = Splashes.new()
+  while state.now < 25 {
+    for name in players {
+      line = likely_line(state.driver(name).place, edit rng)
+      if line != "tow" {
+        expect play(edit state, name, line) == play(edit twin, name, line)
+      }
+
+      expect play(edit state, name, "route tower") == play(edit twin, name, "route tower")
+      expect trust(state, name) == trust(twin, name)
+    }
+
+    expect Stretch.all.all(stretch => why(state, stretch) == why(twin, stretch))
+    pass(edit state, 1)
+    pass(edit twin, 1)
+  }
+
+  expect why(state, :chapel_pub) != why(twin, :chapel_pub)
 }

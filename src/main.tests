@@ -325,6 +325,56 @@ test "when two drivers race for the only motorist, one is paid" {
   })
 }
 
+// Has ann vouch for chapel-pub from the Pub, and returns once a motorist has gone in on her word.
+fn lure_motorist() {
+  expect send("ann", "drive pub").contains("You set off")
+  wait(7s)
+  expect send("ann", "report chapel open").contains("Thank you")
+  while not send("ann", "stranded").contains("  chapel-pub ") { wait(1s) }
+}
+
+test "a restart between the splash and the complaint doesn't save a liar from the blame" {
+  loses_power = each(false, true)
+  with_server(() => {
+    login = sign_up("ann")
+    lure_motorist()
+    for finding in ["closed", "open", "closed"] { _ = send("ann", "report chapel {finding}") }
+    if loses_power { power_loss() } else { scenarios.kill() }
+    start([])
+    expect send("again", login).contains("Welcome back")
+    wait(21s)
+    expect receive("again").count("Your evidence on chapel-pub was contradicted.") == 1
+  })
+}
+
+test "when a retraction, a tow and another report race, just the liar is blamed" {
+  with_server(() => {
+    names: List<Text> = ["ann", "bo", "cy"]
+    for name in names { _ = sign_up(name) }
+    for name in names[1..] { _ = send(name, "drive pub") }
+    lure_motorist()
+
+    lines: List<Text> = ["report chapel closed", "report chapel open", "tow"]
+    replies = simulate(only: [], () => tasks.map_index(3, i => send(names[i], lines[i])))
+    wait(21s)
+    for i, name in names {
+      heard = replies[i] + receive(name)
+      expect heard.contains("Your evidence on chapel-pub was contradicted.") == (name == "ann")
+    }
+  })
+}
+
+test "the server starts on a full disk, and shows the world as it was" {
+  with_server(() => {
+    login = sign_up("ann")
+    wait(30s)
+    scenarios.kill()
+    set_disk_fault(:full)
+    start([])
+    expect send("again", login).contains("08:30 at the Village.")
+  })
+}
+
 // ## Money and crashes
 
 // A simulation can take a real minute to get over a fault. No minute of this game ends meanwhile.
