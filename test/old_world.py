@@ -1,0 +1,30 @@
+#!/usr/bin/env python3
+# Opens a world that was saved before splashes were noted, with a motorist already in the lake.
+#
+# In old_world.zip it's minute 13, and three drivers are at the Pub. Ann reported chapel-pub open at
+# 6. Mr Mbeki has just gone in there, and since then bo has reported it open, and cy closed.
+# Ann and bo each have a trust of 55 from the drive to the Pub, and cy has 50.
+import os
+import zipfile
+
+from client import ask, connect, with_server
+
+
+async def retract_and_tow():
+    ann = await connect(0)
+    await ask(ann, "login ann 03065fd32de96d74a7578c24faadf9f7", "Welcome back")
+    await ask(ann, "report chapel closed", "Thank you")
+    await ask(ann, "tow", "You hook up Mr Mbeki")
+    await ask(ann, "why chapel", "There is no road between the Chapel and the Pub")
+    lines = [(await ask(ann, "", "")).strip() for _ in range(4)]
+    assert lines == [
+        "+55  bo reported it open 0 min ago (trust 55: 1 borne out, 0 contradicted)",
+        "-55  cy reported it closed 0 min ago (trust 55: 1 borne out, 0 contradicted)",
+        "-40  ann reported it closed 0 min ago (trust 40: 1 borne out, 1 contradicted)",
+        "-30  the motorists sank on it 0 min ago (one witness, trust 30)",
+    ], lines
+
+
+with zipfile.ZipFile(os.path.join(os.path.dirname(__file__), "old_world.zip")) as archive:
+    archive.extractall()
+with_server(["--minute", "1h"], retract_and_tow)
