@@ -386,7 +386,7 @@ spec fn due_task(state: State, name: Text) -> Task? {
 }
 
 fn due_tasks(state: State) -> List<(Text, Task)> {
-  claim lessons.of_tasks(result) == lessons.of_drivers(state.drivers.entries(), state.now)
+  claim identical(lessons.of_tasks(result), lessons.of_drivers(state.drivers.entries(), state.now))
   claim result.all_distinct(one => one.0)
   claim every (name, task) in result { due_task(state, name) == task }
   claim every name: Text {
@@ -399,7 +399,7 @@ fn due_tasks(state: State) -> List<(Text, Task)> {
   for row in state.drivers.all() {
     invariant 0 <= seen and seen + _rest.rows_left().size() == rows.size
     invariant every i in 0..rows.size { _rest.rows_left().has(rows[i].0) == (i >= seen) }
-    invariant lessons.of_tasks(due) == lessons.of_drivers(rows[..seen], state.now)
+    invariant identical(lessons.of_tasks(due), lessons.of_drivers(rows[..seen], state.now))
     invariant every (name, task) in due {
       due_task(state, name) == task and not _rest.rows_left().has(name)
     }

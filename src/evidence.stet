@@ -127,6 +127,11 @@ pub fn Dossier.file(edit self, witness: Witness, finding: Finding, at: Minute) {
   @reports[witness] = Report { finding, at, checked_at }
 }
 
+// Whether the motorist who gave this report set off, or went in, after the splash.
+pub spec fn Report.began_after(self, splash: Minute, km: Km) -> Bool {
+  @at > splash + if @finding is :got_through { km } else { 0 }
+}
+
 // Files a motorist's sinking on a stretch of this length, unless the motorists' evidence is from
 // one who set off or went in later. They cover a kilometer a minute.
 pub fn Dossier.file_splash(edit self, splash: Minute, km: Km) {
@@ -193,18 +198,25 @@ pub spec fn Dossier.verdict_on(self, witness: Witness, outcome: Outcome, now: Mi
   (try @reports.get(witness)).verdict(witness, outcome, now)
 }
 
+// Whether these are just the verdicts that the outcome calls for, once each.
+pub spec fn Dossier.gives_verdicts(
+  self,
+  verdicts: [(Text, Bool)],
+  outcome: Outcome,
+  now: Minute,
+) -> Bool {
+  verdicts.all_distinct(verdict => verdict.0) and every name: Text, was_right: Bool {
+    verdicts.has((name, was_right)) == (@verdict_on(:driver(name), outcome, now) == was_right)
+  }
+}
+
 // Returns each driver whom the outcome checks, and whether they were borne out.
 pub fn Dossier.check_against(edit self, outcome: Outcome, now: Minute) -> List<(Text, Bool)> {
   // Checking adds no report, and alters nobody's story or its date.
   claim every witness: Witness { @story_of(witness) == (old self).story_of(witness) }
 
   // Each driver who is due a check gets one, and nobody else does.
-  claim result.all_distinct(verdict => verdict.0)
-  claim every name: Text, was_right: Bool {
-    result.has((name, was_right))
-      == ((old self).verdict_on(:driver(name), outcome, now) == was_right)
-  }
-
+  claim (old self).gives_verdicts(result, outcome, now)
   claim every witness: Witness {
     if (old self).verdict_on(witness, outcome, now) is none {
       @last_check_of(witness) == (old self).last_check_of(witness)

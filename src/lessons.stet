@@ -24,11 +24,6 @@ spec fn checked(held: Report?, witness: Witness, outcome: Outcome, now: Minute) 
   }
 }
 
-// Whether the motorist who gave this report set off, or went in, after the splash.
-spec fn began_after(report: Report, stretch: Stretch, splash: Minute) -> Bool {
-  report.at > splash + if report.finding is :got_through { stretch.km } else { 0 }
-}
-
 // What one lesson makes of this witness's report on this stretch.
 spec fn revised(
   held: Report?,
@@ -49,7 +44,7 @@ spec fn revised(
       checked(held, witness, :journey(traveler, got_through), now)
     }
     :complaint(there, splash, _) if there == stretch and witness is :motorists => {
-      if held is some(report) and began_after(report, stretch, splash) { return report }
+      if held is some(report) and report.began_after(splash, stretch.km) { return report }
       Report { finding: :sank, at: splash, checked_at }
     }
     :complaint(there, _, vouchers) if there == stretch => {

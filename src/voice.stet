@@ -1,7 +1,7 @@
 // The navigation voice: the evidence that it has received, what it believes, and how it plans.
 import server/store
 import ./atlas { Place, Stretch }
-import ./evidence { Dossier, Finding, Minute, Record, Report, Trust, Witness }
+import ./evidence { Dossier, Finding, Minute, Outcome, Record, Report, Trust, Witness }
 import ./routes { Route }
 
 // The old survey never fades, so the voice falls back on it when the reports do.
@@ -79,6 +79,31 @@ pub fn Voice.hear(edit self, witness: Witness, stretch: Stretch, is_open: Bool, 
   @dossiers.put(stretch.name, dossier)
 }
 
+// Whether each driver who was due a check has had just one, and every other record is as it was.
+// The time of each check is noted, so nothing else here can check them for an hour.
+spec fn Voice.has_checked(
+  self,
+  before: Voice,
+  stretch: Stretch,
+  outcome: Outcome,
+  now: Minute,
+) -> Bool {
+  (every name: Text {
+    match before.dossier(stretch).verdict_on(:driver(name), outcome, now) {
+      some(was_right) =>
+        @record(name).history() == evidence.with_latest(before.record(name).history(), was_right)
+      none => @record(name) == before.record(name)
+    }
+  })
+    and every witness: Witness {
+      if before.dossier(stretch).verdict_on(witness, outcome, now) is none {
+        @dossier(stretch).last_check_of(witness) == before.dossier(stretch).last_check_of(witness)
+      } else {
+        @dossier(stretch).last_check_of(witness) == now
+      }
+    }
+}
+
 // Notes a journey, and checks other drivers' recent reports against it. Returns each driver who was
 // checked, and whether they were borne out.
 pub fn Voice.observe(
@@ -107,33 +132,9 @@ pub fn Voice.observe(
     other == stretch or identical(@dossier(other), (old self).dossier(other))
   }
 
-  // A driver who is due a check gets just one, and every other record stays as it was.
-  claim every name: Text {
-    match (old self).dossier(stretch)
-        .verdict_on(:driver(name), :journey(traveler, got_through), now) {
-      some(was_right) => @record(name) == (old self).record(name).with_check(was_right)
-      none => @record(name) == (old self).record(name)
-    }
-  }
-
-  // The time of each check is noted, so no other journey here can check them for an hour.
-  claim every witness: Witness {
-    if (old self).dossier(stretch).verdict_on(witness, :journey(traveler, got_through), now)
-        is none {
-      @dossier(stretch).last_check_of(witness) == (old self).dossier(stretch).last_check_of(witness)
-    } else {
-      @dossier(stretch).last_check_of(witness) == now
-    }
-  }
-
-  // It returns just those checks.
-  claim result.all_distinct(verdict => verdict.0)
-  claim every name: Text, was_right: Bool {
-    result.has((name, was_right))
-      == ((old self).dossier(stretch)
-          .verdict_on(:driver(name), :journey(traveler, got_through), now)
-        == was_right)
-  }
+  // It makes the checks that are due, and returns just those.
+  claim @has_checked(old self, stretch, :journey(traveler, got_through), now)
+  claim (old self).dossier(stretch).gives_verdicts(result, :journey(traveler, got_through), now)
 
   // A dossier can hold a report from every driver, so it's edited in place.
   if not @dossiers.has(stretch.name) { @dossiers.put(stretch.name, Dossier.new()) }
@@ -158,15 +159,55 @@ pub fn Voice.hear_complaint(
   vouchers: Set<Text>,
   now: Minute,
 ) -> List<(Text, Bool)> {
+  // The sinking is dated from the splash, and never takes the place of newer evidence.
+  claim if (old self).dossier(stretch).reports.get(:motorists) is some(held)
+      and held.began_after(splash, stretch.km) {
+    @dossier(stretch).story_of(:motorists) == (held.finding, held.at)
+  } else {
+    @dossier(stretch).story_of(:motorists) == (Finding.sank, splash)
+  }
+
+  // It alters no driver's story, and says nothing about another stretch.
+  claim every witness: Witness {
+    witness is :motorists
+      or @dossier(stretch).story_of(witness) == (old self).dossier(stretch).story_of(witness)
+  }
+
+  claim every other: Stretch {
+    other == stretch or identical(@dossier(other), (old self).dossier(other))
+  }
+
+  claim @has_checked(old self, stretch, :complaint(vouchers), now)
+  claim (old self).dossier(stretch).gives_verdicts(result, :complaint(vouchers), now)
+
   if not @dossiers.has(stretch.name) { @dossiers.put(stretch.name, Dossier.new()) }
   edit dossier = @dossiers.get_to_edit(stretch.name) else panic("it was just added")
   verdicts = dossier.check_against(:complaint(vouchers), now)
   dossier.file_splash(splash, stretch.km)
+  prove @dossiers.differs_only_at(old @dossiers, stretch.name)
+  prove every other: Stretch {
+    other == stretch or identical(@dossiers.row(other.name), (old @dossiers).row(other.name))
+  }
+
   @add_to_records(verdicts)
   verdicts
 }
 
 fn Voice.add_to_records(edit self, verdicts: [(Text, Bool)]) {
+  proved require verdicts.all_distinct(verdict => verdict.0)
+  claim identical(@dossiers, old @dossiers)
+  claim every name: Text, was_right: Bool {
+    if verdicts.has((name, was_right)) {
+      @record(name) == (old self).record(name).with_check(was_right)
+    }
+  }
+
+  claim every name: Text {
+    verdicts.has((name, true))
+      or verdicts.has((name, false))
+      or @records.row(name) == (old @records).row(name)
+  }
+
   for done, (name, was_right) in verdicts {
     invariant every i in 0..done {
       @record(verdicts[i].0) == (old self).record(verdicts[i].0).with_check(verdicts[i].1)
