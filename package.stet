@@ -9,6 +9,9 @@ limits src/main.stet
   // The voice, its evidence and its planner can't call on the real terrain.
   only src/state, src/clock, src/driving, src/traffic, src/views may use src/terrain.stet
 
+  // Nor can they look up a splash, which only reaches the voice in a complaint.
+  only src/state may use src/splashes.stet
+
   // A key's hash is private, so only signing in can depend on it.
   only src/talk may use src/accounts.Accounts.accepts
 

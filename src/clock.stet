@@ -30,6 +30,9 @@ pub fn tick(edit state: State, edit rng: Rng) {
     drivers.is_settled((old state.drivers).row(name), state.drivers.row(name), state.now)
   }
 
+  claim state.splashes.cover(state.motorists, state.now)
+  claim state.splashes.follow_from(old state.splashes, state.voice, state.now)
+
   state.now += 1
   spec of_drivers = lessons.of_drivers(state.drivers.entries(), state.now)
   spec of_crowd = lessons.of_motorists(state.motorists, state.splashes, state.now)
@@ -46,7 +49,6 @@ pub fn tick(edit state: State, edit rng: Rng) {
     state.now,
   )
   spec after_crowd = state.voice
-  state.note_splashes()
   announce_changes_of_mind(edit state)
   if state.now % 60 == 0 { state.voice.forget_faded(state.now) }
   proof lessons.one_after_another(
@@ -57,6 +59,7 @@ pub fn tick(edit state: State, edit rng: Rng) {
     state.voice,
     state.now,
   )
+  state.note_splashes()
 }
 
 fn announce_changes_of_mind(edit state: State) {

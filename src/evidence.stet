@@ -150,10 +150,24 @@ fn Report.vouches_at(self, splash: Minute) -> Bool {
   @finding.is_open and came_first and splash - @at < checking_period
 }
 
+pub spec fn Dossier.was_vouching(self, name: Text, splash: Minute) -> Bool {
+  match @story_of(:driver(name)) {
+    some((:said_open, at)) => splash - 60 < at < splash
+    some((:got_through, at)) => splash - 60 < at <= splash
+    else => false
+  }
+}
+
 // The drivers on whose word a motorist went in at `splash`, going by the reports on file.
 pub fn Dossier.vouchers(self, splash: Minute) -> Set<Text> {
+  claim every name: Text { result.has(name) == @was_vouching(name, splash) }
+
   var names = Set<Text>()
   for witness, report in @reports {
+    invariant every name: Text {
+      names.has(name) == (not _rest.has(:driver(name)) and @was_vouching(name, splash))
+    }
+
     if witness is :driver(name) and report.vouches_at(splash) { names.add(name) }
   }
 

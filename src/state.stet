@@ -44,6 +44,11 @@ pub State is saved_state.Stored {
         or after.has_one_report_since(before)
         or after.has_one_complaint_since(before)
 
+      // A splash is noted in its own minute, and nothing that's shown later alters whom it blames.
+      proved require after.now == before.now or after.splashes.cover(after.motorists, after.now)
+      proved require identical(after.splashes, before.splashes)
+        or after.splashes.follow_from(before.splashes, after.voice, after.now)
+
       // Money only moves for a parcel, a tow or the truck, and by just the right amount.
       proved require every name: Text { after.is_fair_to(name, before) }
 
@@ -149,6 +154,20 @@ pub fn State.note_splashes(edit self) { @splashes.catch_up(@motorists, @voice, @
 pub fn State.record_complaint(edit self, stretch: Stretch, splash: Minute) {
   claim lessons.explain(lessons.of_complaint(stretch, splash, @splashes), old @voice, @voice, @now)
   claim identical(self, State { ..old self, voice: @voice, news: @news })
+
+  // Whoever sent the motorist in is contradicted, whatever they say now, unless they've been
+  // checked here within the hour. They never gain by it, and nobody else loses.
+  claim @splashes.vouchers(stretch, splash) is some(names) and every name: Text {
+    (was, record) = ((old @voice).record(name), @voice.record(name))
+    if not names.has(name) {
+      record.trust() >= was.trust()
+    } else if (old @voice).dossier(stretch).reports.get(:driver(name)) is some(report)
+        and (report.checked_at is not some(at) or @now >= at + 60) {
+      record.history() == evidence.with_latest(was.history(), false)
+    } else {
+      record == was
+    }
+  }
 
   vouchers = @splashes.vouchers(stretch, splash)
     else panic("a splash is noted in its own minute, or else as the server starts")
