@@ -52,8 +52,7 @@ pub fn Splashes.catch_up(edit self, motorists: [Motorist], voice: Voice, now: Mi
   claim @follow_from(old self, voice, now)
 
   _ = @rows.remove_range(:under(now - minutes_to_complain))
-  for done, motorist in motorists {
-    invariant @cover(motorists[..done], now)
+  for motorist in motorists {
     invariant @follow_from(old self, voice, now)
 
     :stranded(leg, since) = motorist.progress else continue

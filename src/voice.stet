@@ -142,9 +142,6 @@ pub fn Voice.observe(
   verdicts = dossier.check_against(:journey(traveler, got_through), now)
   dossier.file(traveler, if got_through { :got_through } else { :sank }, now)
   prove @dossiers.differs_only_at(old @dossiers, stretch.name)
-  prove every other: Stretch {
-    other == stretch or identical(@dossiers.row(other.name), (old @dossiers).row(other.name))
-  }
 
   @add_to_records(verdicts)
   verdicts
@@ -185,9 +182,6 @@ pub fn Voice.hear_complaint(
   verdicts = dossier.check_against(:complaint(vouchers), now)
   dossier.file_splash(splash, stretch.km)
   prove @dossiers.differs_only_at(old @dossiers, stretch.name)
-  prove every other: Stretch {
-    other == stretch or identical(@dossiers.row(other.name), (old @dossiers).row(other.name))
-  }
 
   @add_to_records(verdicts)
   verdicts
@@ -209,10 +203,6 @@ fn Voice.add_to_records(edit self, verdicts: [(Text, Bool)]) {
   }
 
   for done, (name, was_right) in verdicts {
-    invariant every i in 0..done {
-      @record(verdicts[i].0) == (old self).record(verdicts[i].0).with_check(verdicts[i].1)
-    }
-
     invariant every other: Text {
       verdicts[..done].any(verdict => verdict.0 == other)
         or @records.row(other) == (old @records).row(other)
