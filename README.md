@@ -11,6 +11,11 @@ Connect to that port with any line-by-line client, such as nc or telnet, and typ
 
 The world is saved in the folder `data`, or the one given by `--data`. A minute of the game lasts a second, which `--minute 500ms` would halve.
 
+If you run a server, know its limits:
+- A person with two names is two witnesses. The limit on sign-ups from each address only slows that down.
+- A name stays taken even if its key is lost, and there's room for 10,000.
+- The clock slows with thousands of busy drivers. With 2,000, it runs at about two thirds of its speed.
+
 ## Playing
 Start with `job` and then `go`. `look` shows the truth about where you are, `map` shows what the voice believes, and `help` lists the rest. This is a dishonest morning, with some lines left out:
 
@@ -26,14 +31,19 @@ Start with `job` and then `go`. `look` shows the truth about where you are, `map
     > why pub
     VOICE: There is a road between the Chapel and the Pub.
       +35  ann drove it 41 min ago (trust 40: 1 borne out, 1 contradicted)
-      -29  the motorists sank on it 6 min ago (one witness, trust 30)
+      -27  the motorists sank on it 26 min ago (one witness, trust 30)
         0  my survey of 1961 shows nothing there
-       +6  in all, and I believe in anything above 0
+       +8  in all, and I believe in anything above 0
 
 The voice believes in a road when the evidence for it outweighs the evidence against.
 - Each witness's latest report or journey on that stretch weighs as much as their trust, and fades to nothing over six hours of the game.
-- Your trust starts at 50. Of your last ten reports that someone else's journey checked, each that was borne out adds 5, and each that was contradicted takes 15. It never falls below 5.
+- Your trust starts at 50. Of your last ten reports that someone else's journey or complaint checked, each that was borne out adds 5, and each that was contradicted takes 15. It never falls below 5.
 - The motorists are one witness, with a trust of 30. The survey weighs 15 for each road on it, and never fades.
+
+A motorist complains 20 minutes after the splash, or at the tow if that's sooner, and the sinking is dated from the splash.
+- If your latest evidence on that stretch said open at the splash, and was under an hour old, you're contradicted. Taking it back changes the map at once, but doesn't save you.
+- Otherwise, you're borne out if your latest evidence at the complaint says closed, and is under an hour old.
+- Nobody else is checked, and nobody is checked twice within an hour on one stretch.
 
 ## What's proved
 **The voice doesn't peek.**
@@ -56,6 +66,14 @@ That's proved of all the vans that arrive in a minute, and of each motorist's st
 - A report never gains weight with age, or loses it for a better record. Being borne out never lowers trust, and being contradicted never raises it.
 - `why` is given the stretch that was asked about, with each report on it at its true weight. Turning that into text is only tested.
 
+**A sinking is blamed on those who sent the motorist in.**
+- Each minute that's saved ends with a note of every splash that's still to be complained of. A new note names just the drivers whose evidence on file says open, and is from the hour before that splash. No change alters it before the complaint.
+- The complaint contradicts each of them who has evidence on file there, whatever it says by then, unless they've been checked there within the hour. It checks the others just as above. Nobody on the note gains trust by it, and nobody else loses any.
+- The sinking is dated from the splash. It replaces the motorists' evidence unless that's from one who set off, or went in, later.
+- The voice learns nothing from a splash until the complaint.
+
+That the server makes those notes for an older release's world as it starts is only tested, as is the wording of a verdict.
+
 **Money is paid once.**
 - In every change that the server saves, a driver's cash only moves for a parcel, a tow or the truck, and a parcel only goes away by being paid for at its address.
 - Arriving there always pays just the parcel's price, with $20 more if it's in time. How that price and the deadline are set is only tested.
@@ -68,9 +86,9 @@ That's proved of all the vans that arrive in a minute, and of each motorist's st
 
 The proofs take the store's word for how its tables behave. Nearly all are about calls that return, so they don't rule out a panic, which would abandon that change.
 
-The compiler also refuses any call to the terrain from the voice's modules, lets only the code for connections test a key, and keeps that code from calling an action except by the proved way (package.stet). That cash is never negative is checked at run time.
+The compiler also refuses any call to the terrain or the notes of splashes from the voice's modules, lets only the code for connections test a key, and keeps that code from calling an action except by the proved way (package.stet). That cash is never negative is checked at run time.
 
-The rest is only tested. That includes reading a typed line, the other replies, that a key is never saved, logged or shown to anyone else, the limits on sign-ups and wrong keys, and races between players. So is recovery: a sign-up, a report, a tow, a truck and a delivery are each tried with a crash, a power loss or a bad disk at each step. test/crowd.py runs the built server with 1,000 drivers, and slow/full_valley.sh with 10,000. test/rush_hour.py has 10,000 arrive in one minute, and test/flood.py floods it with strangers.
+The rest is only tested. That includes reading a typed line, the other replies, that a key is never saved, logged or shown to anyone else, the limits on sign-ups and wrong keys, and races between players. So is recovery: a sign-up, a report, a tow, a truck and a delivery are each tried with a crash, a power loss or a bad disk at each step, and the blame for a splash with a restart. Whole games' verdicts are compared with a slow model, in src/ledger.tests. test/crowd.py runs the built server with 1,000 drivers, and slow/full_valley.sh with 10,000. test/rush_hour.py has 10,000 arrive in one minute, test/mass_blame.py has them all vouch for a flooded road, and test/flood.py floods it with strangers.
 
 ## Where things are
 | In src/ | |
@@ -79,6 +97,7 @@ The rest is only tested. That includes reading a typed line, the other replies, 
 | evidence, voice, routes, speech | what the voice has heard, believes, plans and says |
 | drivers, driving, parcels, towing | what players do |
 | motorists, traffic, clock | what happens by itself |
+| splashes | on whose word each motorist went in, until they complain |
 | commands, views, chart, news, refusal | what players type and see |
 | main, talk, accounts, state | the server, what it saves, and the rules of every change |
 | lessons | for claims only: what the voice is due to learn, and when |
