@@ -286,6 +286,15 @@ test "whatever fails, a report that the voice thanked you for is kept" {
   })
 }
 
+// Reads on to the tow's own answer, since `send` may return in the pause after some unread news.
+fn try_to_tow(name: Str) -> Text {
+  reply = scenarios.write_bytes_until(name, "tow\n", 2s, so_far => {
+    so_far.bytes().contains("You hook up") or so_far.bytes().contains("Nobody needs a tow")
+  })
+
+  reply.bytes().utf8_lossy()
+}
+
 test "when more drivers than motorists tow at once, each motorist pays once" {
   with_server(() => {
     names = List.filled_by(12, i => "truck{i}")
@@ -297,7 +306,7 @@ test "when more drivers than motorists tow at once, each motorist pays once" {
       send("truck0", "look").contains("In the water nearby")
     })
 
-    replies = simulate(only: [], () => tasks.map(names, name => send(name, "tow")))
+    replies = simulate(only: [], () => tasks.map(names, name => try_to_tow(name)))
     towed =
       replies.filter_map(reply => some(copy (try reply.cut_text("You hook up ").1).cut(',').0))
     expect 0 < towed.size < names.size and Set.of(towed).size == towed.size
@@ -319,7 +328,7 @@ test "when two drivers race for the only motorist, one is paid" {
       not nearby.contains(",")
     })
 
-    replies = simulate(only: [], () => tasks.map(names, name => send(name, "tow")))
+    replies = simulate(only: [], () => tasks.map(names, name => try_to_tow(name)))
     expect replies.count(reply => reply.contains("You hook up")) == 1
     expect replies.count(reply => reply.contains("Nobody needs a tow")) == 1
   })
