@@ -12,6 +12,9 @@ None.
 6. Nobody drives or reports under my name without my key, and what the server has confirmed survives a crash.
 7. If a motorist goes in on my word of under an hour ago, the complaint contradicts me whatever I show afterward, unless I've been checked there within the hour.
 8. Until a motorist complains, the voice's beliefs, routes and trust are the same as if that motorist were still on the road.
+9. Each flooding or reopening is paid for at most once, crash or no crash, and with $100 at most, however many drivers report it and however often.
+10. I only get a share of a reward if my latest evidence on that road is true and was given since it changed.
+11. The county tells the voice nothing. Given the same reports and journeys, its beliefs, routes and trust are the same as with no rewards.
 
 ## Other rules
 - A witness is a name with a key. The survey is evidence. The motorists are one witness.
@@ -22,7 +25,7 @@ None.
 - A journey by another witness, a player's own sinking included, is dated from its end. It checks only a driver's latest evidence, within an hour of it.
 - A driver is checked at most once an hour on each stretch, counted from one verdict to the next. The voice can't tell a lie from a road that has since flooded.
 - A van covers a kilometer a minute, and the truck half that. A vehicle that sets off on a dry road gets through, even if the road floods meanwhile.
-- In each minute, all the vans arrive before any is guided onward, and then the motorists move. What players type comes after that. So a van's journey that ends in the minute of a splash came before it, and a report in that minute came after.
+- In each minute, all the vans arrive before any is guided onward, then the motorists move, and then the county looks at each road. What players type comes after that. So a van's journey that ends in the minute of a splash came before it, and a report in that minute came after.
 - A van stops at the water, and the voice learns nothing from that. A player who continues loses 12 minutes, and the voice learns that they sank.
 - While a van is under way, `route`, `why` and `map` take it to be where it last set off from.
 - At the water's edge, `ford` and `continue` take the stretch that the van stopped at, even if the voice has since changed its mind. `go` asks it again.
@@ -31,6 +34,11 @@ None.
 - A complaint replaces the motorists' evidence on that stretch, unless that came from a motorist who set off along it, or went in, after this splash. The drivers are checked either way.
 - If a world from before splashes were noted has a motorist in the lake who has yet to complain, the blame goes by the evidence on file from before the splash, as the server first opens it. A sinking that's already on file there keeps its complaint's date, which is taken for its splash.
 - A driver carries one parcel at a time, and can't abandon it. Its pay and the deadline for its $20 tip go by the distance straight across the water: $10 plus $3 a kilometer, and 8 minutes plus 1.5 a kilometer.
+- When a road floods or reopens, any reward on it is withdrawn, and a new one is posted if the voice has it wrong. In any other minute, a reward is settled if the voice has its road right. Nothing else posts or ends one, so a world from before rewards has none until a road next changes.
+- A settled reward is shared by the drivers whose latest evidence on that road is true, is dated in or after the minute of the posting, and is under six hours old. With no such driver, it's withdrawn. A journey goes by its end, so a crossing by truck counts if the road reopened on the way.
+- A share is the driver's trust after that minute's verdicts, divided by the number who share, and rounded down. It's paid after that minute's parcel, and changes no record. A driver whose share comes to $0 still counts as sharing, but isn't told.
+- The radio announces each posting and each ending of a reward, after that minute's news of what the voice believes.
+- `rewards` lists those on offer, oldest first, even for a busy driver. `look` names the reward on each way out, so it names none while the driver is busy.
 - The radio announces the first motorist in the water on a stretch, and then every fourth. A client that falls more than 50 items behind misses the oldest, and news from before a login isn't shown.
 - The world runs whenever the server does, and a van finishes its journey after its player leaves. The world stands still while it can't be saved.
 - A name is 2 to 16 ASCII letters or digits, in either case. A lost key can't be recovered. Two connections under one name share one van.
