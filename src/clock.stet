@@ -3,6 +3,7 @@ import random { Rng }
 import tasks
 import server/rules
 import ./atlas { Stretch }
+import ./county
 import ./drivers
 import ./driving
 import ./lessons
@@ -36,6 +37,7 @@ pub fn tick(edit state: State, edit rng: Rng) {
   state.now += 1
   spec of_drivers = lessons.of_drivers(state.drivers.entries(), state.now)
   spec of_crowd = lessons.of_motorists(state.motorists, state.splashes, state.now)
+  earlier = copy state.terrain
   state.terrain.advance(state.now, edit rng)
   driving.advance(edit state)
   spec after_drivers = state.voice
@@ -49,7 +51,10 @@ pub fn tick(edit state: State, edit rng: Rng) {
     state.now,
   )
   spec after_crowd = state.voice
-  announce_changes_of_mind(edit state)
+
+  // Weighing a full valley's evidence is slow, so the radio and the county share the result.
+  roads = state.voice.believed_roads(state.now)
+  announce_changes_of_mind(edit state, roads)
   if state.now % 60 == 0 { state.voice.forget_faded(state.now) }
   proof lessons.one_after_another(
     of_drivers + of_crowd,
@@ -60,10 +65,10 @@ pub fn tick(edit state: State, edit rng: Rng) {
     state.now,
   )
   state.note_splashes()
+  county.inspect(edit state, earlier, roads)
 }
 
-fn announce_changes_of_mind(edit state: State) {
-  roads = state.voice.believed_roads(state.now)
+fn announce_changes_of_mind(edit state: State, roads: [Stretch]) {
   for stretch in Stretch.all {
     if roads.has(stretch) != state.announced_roads.has(stretch) {
       state.news.broadcast(speech.change_of_mind(stretch, roads.has(stretch)))

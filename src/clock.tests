@@ -35,6 +35,13 @@ test "at any minute of a game, other water would have taught the voice just the 
   expect all_evidence(state).count(case => not case.testimony.is_empty()) >= 5
 }
 
+// Runs a minute, and returns what ann hears in it, except from the county, which knows the water.
+fn news_of_tick(edit state: State, edit rng: Rng) -> List<Text> {
+  seen = state.news.latest
+  tick(edit state, edit rng)
+  state.news.since(seen, "ann", true).filter(item => not item.contains("COUNTY: "))
+}
+
 test "while nobody travels, a flood and a drought leave the voice with the same fading beliefs" {
   var state = crowded_world(:pub, 45), rng = random.new(each(1, 2, 3))
   for _ in 0..100 {
@@ -52,13 +59,11 @@ test "while nobody travels, a flood and a drought leave the voice with the same 
   var flood = State { ..copy state, terrain: Terrain.new(100, 100) }
   var drought = State { ..copy state, terrain: Terrain.new(0, 0) }
   for _ in 0..420 {
-    tick(edit flood, edit rng)
-    tick(edit drought, edit rng)
+    expect news_of_tick(edit flood, edit rng) == news_of_tick(edit drought, edit rng)
     expect all_evidence(flood) == all_evidence(drought)
     if flood.now % 30 == 0 { expect all_advice(flood) == all_advice(drought) }
   }
 
-  expect flood.news.since(0, "ann", true) == drought.news.since(0, "ann", true)
   expect all_evidence(flood).all(case => case.testimony.is_empty())
   expect flood.announced_roads == State {}.announced_roads
 }

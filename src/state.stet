@@ -23,6 +23,9 @@ pub data State {
   splashes: Splashes = Splashes.new(),
   news: News = News.new(),
 
+  // The roads that the county has a reward on, and when each was posted.
+  rewards: Map<Stretch, Minute> = Map(),
+
   // The roads that the radio last said the voice believes in.
   announced_roads: List<Stretch> = Stretch.all.filter(stretch => stretch.survey_name is not none),
 }

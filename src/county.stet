@@ -1,0 +1,37 @@
+// The county knows the real roads, and rewards the drivers who put the voice right about them.
+import ./atlas { Stretch }
+import ./state { State }
+import ./terrain { Terrain }
+
+// Looks at each road, once everyone has moved. `earlier` is the terrain of a minute ago.
+pub fn inspect(edit state: State, earlier: Terrain, believed_roads: [Stretch]) {
+  for stretch in Stretch.all {
+    inspect_road(edit state, stretch, earlier, believed_roads.has(stretch))
+  }
+}
+
+fn inspect_road(edit state: State, stretch: Stretch, earlier: Terrain, is_believed: Bool) {
+  is_dry = state.terrain.is_dry(stretch)
+  if is_dry != earlier.is_dry(stretch) {
+    if state.rewards.swap_remove(stretch) is not none { announce_ending(edit state, stretch) }
+
+    if is_believed != is_dry { post(edit state, stretch) }
+  }
+}
+
+// Each change withdraws the reward for the last one, so a reward is always for the latest.
+fn latest_change(state: State, stretch: Stretch) -> Text {
+  if state.terrain.is_dry(stretch) { "reopened" } else { "flooded" }
+}
+
+fn post(edit state: State, stretch: Stretch) {
+  state.rewards[stretch] = state.now
+  change = latest_change(state, stretch)
+  state.news.broadcast(
+    "COUNTY: {stretch.label()} has {change}. There's a reward for convincing the voice."
+  )
+}
+
+fn announce_ending(edit state: State, stretch: Stretch) {
+  state.news.broadcast("COUNTY: The reward for {stretch.label()} is withdrawn.")
+}
