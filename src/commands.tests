@@ -22,16 +22,26 @@ fn act(edit state: State, name: Str, action: Action) -> Int {
   change
 }
 
-// Runs a minute, and checks that only deliveries pay, and that no motorist drives on water.
+// Adds up what the county has said that it paid this driver, since the news numbered `seen`.
+fn rewards_since(state: State, seen: Int, name: Str) -> Int {
+  state.news.since(seen, name, false)
+    .filter_map(item => (try item.strip_prefix("COUNTY: You're paid $")).cut(' ').0.to_int())
+    .sum()
+}
+
+// Runs a minute, and checks that only deliveries and rewards pay, and that no motorist drives on
+// water.
 fn run_a_minute(edit state: State, edit rng: random.Rng) {
   before = copy state
   clock.tick(edit state, edit rng)
   for name in ["ann", "bo"] {
     (earlier, later) = (before.driver(name), state.driver(name))
+    rewards = rewards_since(state, before.news.latest, name)
     if earlier.parcel is some(parcel) and later.parcel is none {
-      expect later.place == parcel.to and later.cash == earlier.cash + parcel.payment(state.now)
+      expect later.place == parcel.to
+      expect later.cash == earlier.cash + parcel.payment(state.now) + rewards
     } else {
-      expect later.cash == earlier.cash
+      expect later.cash == earlier.cash + rewards
     }
   }
 
@@ -42,7 +52,7 @@ fn run_a_minute(edit state: State, edit rng: random.Rng) {
   }
 }
 
-test "in any game, money only moves for a tow, a truck or a parcel" (
+test "in any game, money only moves for a tow, a truck, a parcel or a reward" (
   start: Place,
   level: Level,
   steps: List<Step>,

@@ -1,5 +1,6 @@
 // The county knows the real roads, and rewards the drivers who put the voice right about them.
 import ./atlas { Stretch }
+import ./shares { Share }
 import ./state { State }
 import ./terrain { Terrain }
 
@@ -13,9 +14,14 @@ pub fn inspect(edit state: State, earlier: Terrain, believed_roads: [Stretch]) {
 fn inspect_road(edit state: State, stretch: Stretch, earlier: Terrain, is_believed: Bool) {
   is_dry = state.terrain.is_dry(stretch)
   if is_dry != earlier.is_dry(stretch) {
-    if state.rewards.swap_remove(stretch) is not none { announce_ending(edit state, stretch) }
+    if state.rewards.swap_remove(stretch) is not none { announce_ending(edit state, stretch, []) }
 
     if is_believed != is_dry { post(edit state, stretch) }
+  } else if is_believed == is_dry {
+    posted = state.rewards.swap_remove(stretch) else return
+    due = shares.divide(state.voice, stretch, is_dry, posted, state.now)
+    announce_ending(edit state, stretch, due)
+    pay(edit state, stretch, due)
   }
 }
 
@@ -32,6 +38,25 @@ fn post(edit state: State, stretch: Stretch) {
   )
 }
 
-fn announce_ending(edit state: State, stretch: Stretch) {
-  state.news.broadcast("COUNTY: The reward for {stretch.label()} is withdrawn.")
+fn announce_ending(edit state: State, stretch: Stretch, due: [Share]) {
+  fate: Text = match due {
+    [] => "is withdrawn"
+    [only] => "goes to {only.name}"
+    else => "is shared by {due.size} drivers"
+  }
+
+  state.news.broadcast("COUNTY: The reward for {stretch.label()} {fate}.")
+}
+
+fn pay(edit state: State, stretch: Stretch, due: [Share]) {
+  for share in due {
+    if share.dollars == 0 { continue }
+    var driver = state.driver(share.name)
+    driver.cash += share.dollars
+    state.news.tell(
+      share.name,
+      "COUNTY: You're paid ${share.dollars} for {stretch.label()}, and have ${driver.cash}.",
+    )
+    state.drivers.put(share.name, driver)
+  }
 }
