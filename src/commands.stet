@@ -1,6 +1,7 @@
 // The commands of a player who has signed in.
 import random
 import ./atlas { Place }
+import ./county
 import ./driving
 import ./lessons
 import ./refusal { refuse }
@@ -11,7 +12,15 @@ import ./views
 import ./voice { Voice }
 
 // A query only reads the world.
-pub type Query = help | look | map | scores | stranded | route(Place) | why(from: Place?, to: Place)
+pub type Query =
+  | help
+  | look
+  | map
+  | scores
+  | stranded
+  | rewards
+  | route(Place)
+  | why(from: Place?, to: Place)
 
 // An action changes it.
 pub type Action =
@@ -41,9 +50,13 @@ const help = """
   why [PLACE] PLACE    ask why the voice does or doesn't believe in a road
   stranded             list the motorists who are in the lake
   tow                  pull out one who's near you (pays ${towing.fee})
+  rewards              list the flooded or reopened roads that the county has a reward on
   scores               list the richest drivers
   radio on|off         hear the valley's news, or not
   quit                 leave (your van stays where it is)
+  Report or travel a road with a reward. Once the voice has it right, each driver whose latest
+    evidence there is true, and from since the change, gets their trust in dollars, divided by
+    the number who share. Evidence lasts six hours.
   A place's first letter is enough, as in `why c p`.
   """
 
@@ -64,6 +77,7 @@ pub fn parse(words: [Text]) -> Command {
     ["why", to] => :query(:why(none, parse_place(to)))
     ["why", from, to] => :query(:why(parse_place(from), parse_place(to)))
     ["stranded"] => :query(:stranded)
+    ["rewards"] => :query(:rewards)
     ["tow"] => :action(:tow)
     ["map" | "m"] => :query(:map)
     ["job"] => :action(:job)
@@ -108,6 +122,7 @@ pub fn answer(state: State, name: Str, query: Query) -> Text {
     :help => help
     :look => views.look(state, name)
     :stranded => towing.list_stranded(state)
+    :rewards => county.list_rewards(state)
     :map => views.map(state, name)
     :scores => views.scores(state)
     :route(to) => speech.directions(state.voice, state.driver(name).place, to, state.now)

@@ -7,6 +7,7 @@ test "a command with the wrong words gets its own lines of the help" {
   var state = world_at(:pub, 0)
   expect play(edit state, "ann", "drive") == "drive PLACE          drive to a neighboring place"
   expect play(edit state, "ann", "report mill flooded").lines().size == 2
+  expect play(edit state, "ann", "rewards pub").starts_with("rewards              list the ")
   expect play(edit state, "ann", "driv").starts_with("I don't understand that.")
 }
 

@@ -60,3 +60,13 @@ fn pay(edit state: State, stretch: Stretch, due: [Share]) {
     state.drivers.put(share.name, driver)
   }
 }
+
+pub fn list_rewards(state: State) -> Text {
+  lines = state.rewards.entry_list().sorted_by(reward => reward.value).map(reward => {
+    (stretch, age) = (reward.key, state.now - reward.value)
+    "  {stretch.label().pad_end(17)} {latest_change(state, stretch)} {age} min ago"
+  })
+
+  if lines.is_empty() { return "The county has no rewards on offer." }
+  "Rewards for convincing the voice:\n{lines.join("\n")}"
+}

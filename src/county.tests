@@ -260,3 +260,73 @@ test "a share that rounds down to nothing isn't paid or mentioned" {
     expect payments(state, name).is_empty() == (dollars == 0)
   }
 }
+
+// ## What players see
+
+fn hints(edit state: State, name: Str) -> List<Text> {
+  play(edit state, name, "look")
+    .lines()
+    .filter(line => line.contains("reward"))
+    .map(line => copy line)
+}
+
+test "a reward is listed even for a busy driver, and suggested at each end of its road" {
+  var state = at_the_village()
+  _ = state.drivers.update("bo", driver => { driver.place = :pub })
+  _ = play(edit state, "cy", "drive farm")
+  flood_at(edit state, 120)
+  pass_until(edit state, 125)
+  _ = play(edit state, "di", "drive farm")
+  expect play(edit state, "di", "rewards") == """
+    Rewards for convincing the voice:
+      village-pub       flooded 5 min ago
+    """
+  expect hints(edit state, "ann") == ["There's a reward for `report pub closed`."]
+  expect hints(edit state, "bo") == ["There's a reward for `report village closed`."]
+  expect hints(edit state, "cy") == [] and hints(edit state, "di") == []
+
+  report_at(edit state, 125, "ann", "pub closed")
+  pass(edit state, 1)
+  expect play(edit state, "di", "rewards") == "The county has no rewards on offer."
+  expect hints(edit state, "ann") == []
+}
+
+test "a reopening's reward takes the place of the flood's" {
+  var state = at_the_village()
+  flood_at(edit state, 120)
+  report_at(edit state, 122, "ann", "pub closed")
+  reopen_at(edit state, 123)
+  expect play(edit state, "ann", "rewards") == """
+    Rewards for convincing the voice:
+      village-pub       reopened 0 min ago
+    """
+  expect hints(edit state, "ann") == ["There's a reward for `report pub open`."]
+}
+
+test "rewards are listed oldest first, and suggested in the order of the ways out" {
+  var state = at_the_village(), rng = random.new(1)
+  state.terrain = Terrain.new(35, 100)
+  while state.terrain.is_dry(:village_island) { clock.tick(edit state, edit rng) }
+  add_motorist(edit state, :village_island, :pub)
+  _ = state.drivers.update("bo", driver => { driver.place = :chapel })
+  report_at(edit state, 105, "bo", "orchard closed")
+  pass(edit state, 1)
+  expect play(edit state, "ann", "rewards") == """
+    Rewards for convincing the voice:
+      village-pub       flooded 91 min ago
+      boatyard-village  flooded 31 min ago
+      village-island    flooded 1 min ago
+    """
+  expect play(edit state, "ann", "look") == """
+    09:46 at the Village. The reservoir is 70% full and rising.
+      boatyard  5 km  flooded road  (the voice thinks you can drive it)
+      farm      3 km  dry road
+      island    3 km  flooded road  (the voice thinks you can drive it)
+      pub       6 km  flooded road  (the voice thinks you can drive it)
+    There's a reward for `report boatyard closed`.
+    There's a reward for `report island closed`.
+    There's a reward for `report pub closed`.
+    In the water nearby: Mr Test. Try `tow`.
+    You have $30. Your record is trust 50: 0 borne out, 0 contradicted.
+    """
+}

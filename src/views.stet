@@ -29,7 +29,8 @@ pub fn look(state: State, name: Str) -> Text {
     "{time_of_day(state.now)} at {driver.place.title}. The reservoir is {terrain.level}% full and {trend}.",
   ]
 
-  for leg in atlas.legs_from(driver.place).sorted_by(leg => leg.to().name) {
+  ways_out = atlas.legs_from(driver.place).sorted_by(leg => leg.to().name)
+  for leg in ways_out {
     seen = match terrain.surface(leg.stretch) {
       :dry => "dry road"
       :flooded => "flooded road"
@@ -48,6 +49,11 @@ pub fn look(state: State, name: Str) -> Text {
     lines.push(
       "  {leg.to().name.pad_end(9)} {leg.stretch.km} km  {seen.pad_end(13)} {opinion}".trim_end()
     )
+  }
+
+  for leg in ways_out.filter(leg => state.rewards.has(leg.stretch)) {
+    truth = if terrain.is_dry(leg.stretch) { "open" } else { "closed" }
+    lines.push("There's a reward for `report {leg.to().name} {truth}`.")
   }
 
   nearby = state.motorists.filter(motorist => towing.is_within_reach(motorist, driver.place))
