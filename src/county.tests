@@ -2,7 +2,10 @@
 import random
 import ./accounts { Name }
 import ./clock
-import ./helpers { add_motorist, news_for, pass, play, world_at }
+import ./helpers {
+  add_motorist, crowded_world, lap_at_low_street, line_on_low_street, news_for, pass, play, players,
+  world_at,
+}
 import ./parcels { Parcel }
 import ./evidence
 import ./drivers
@@ -258,6 +261,27 @@ test "a share that rounds down to nothing isn't paid or mentioned" {
   for name in names {
     expect state.driver(name).cash == 30 + dollars
     expect payments(state, name).is_empty() == (dollars == 0)
+  }
+}
+
+test "in any game, the voice is just as it would be if no reward were ever paid" (seed: Int) {
+  var state = crowded_world(:village, 40), twin = copy state, rng = random.new(seed)
+  for _ in 0..90 {
+    for name in players {
+      line = line_on_low_street(state.driver(name).place, edit rng)
+      expect play(edit state, name, line) == play(edit twin, name, line)
+    }
+
+    lap_at_low_street(edit state, edit rng)
+    twin.terrain = state.terrain
+    twin.rewards = Map()
+    var twin_rng = copy rng
+    clock.tick(edit state, edit rng)
+    clock.tick(edit twin, edit twin_rng)
+    expect players.all(name => state.voice.record(name) == twin.voice.record(name))
+    for stretch in Stretch.all {
+      expect state.voice.case_for(stretch, state.now) == twin.voice.case_for(stretch, twin.now)
+    }
   }
 }
 

@@ -102,3 +102,24 @@ pub fn take_turns(edit state: State, edit rng: Rng) {
     _ = play(edit state, name, line)
   }
 }
+
+// Steers the water so that village-pub floods and reopens every few minutes.
+pub fn lap_at_low_street(edit state: State, edit rng: Rng) {
+  state.terrain = Terrain.new(state.terrain.level, 38 + rng.below(4))
+}
+
+// Returns a command that keeps a driver at one end of village-pub or the other.
+pub fn line_on_low_street(place: Place, edit rng: Rng) -> Text {
+  next = if place == :pub { "village" } else { "pub" }
+  lines: List<Text> = [
+    "report {next} open",
+    "report {next} closed",
+    "drive {next}",
+    "ford {next}",
+    "continue",
+    "tow",
+  ]
+
+  // Most are reports, since the others keep a driver busy.
+  copy lines[rng.below(if rng.below(4) == 0 { lines.size } else { 2 })]
+}

@@ -1,10 +1,12 @@
-// A slow model of who is checked and what the motorists have shown. It keeps all the evidence ever
-// given, in order, and looks back through it at each complaint.
+// A slow model of who is checked, what the motorists have shown and whom the county pays. It keeps
+// all the evidence ever given, in order, and looks back through it at each complaint or settlement.
 import random { Rng }
 import ./atlas { Place, Stretch }
 import ./clock
 import ./evidence { Witness }
-import ./helpers { crowded_world, likely_line, play, players }
+import ./helpers {
+  crowded_world, lap_at_low_street, likely_line, line_on_low_street, play, players,
+}
 import ./state { State }
 import ./terrain { Level, Terrain }
 
@@ -13,9 +15,12 @@ data Entry { witness: Witness, stretch: Stretch, is_open: Bool, at: Int, began: 
 
 data Check { name: Text, stretch: Stretch, was_right: Bool, at: Int }
 
+data Offer { stretch: Stretch, at: Int }
+
 data Ledger {
   entries: List<Entry> = [],
   checks: List<Check> = [],
+  offers: List<Offer> = [],
 
   // For each motorist, when they last set off or went in, and how many entries there were then.
   departures: Map<Text, (Int, Int)> = Map(),
@@ -105,9 +110,47 @@ fn Ledger.watch_minute(edit self, edit state: State, edit rng: Rng) {
 
     if was != state.motorists[i] { @departures[was.name] = (now, @entries.size) }
   }
+
+  @watch_county(before, state)
+}
+
+// Returns the names of those who share a reward that's settled now.
+fn Ledger.sharers(self, offer: Offer, is_open: Bool, now: Int) -> List<Text> {
+  players.filter(name => {
+    word = latest(@entries, :driver(name), offer.stretch) else return false
+    word.is_open == is_open and word.at >= offer.at and now - word.at < 6 * 60
+  })
+}
+
+fn Ledger.watch_county(edit self, before: State, state: State) {
+  var owed = Map.of(players, name => (copy name, 0))
+  for stretch in Stretch.all {
+    is_open = state.terrain.is_dry(stretch)
+    is_right = state.voice.believes(stretch, state.now) == is_open
+    if is_open != before.terrain.is_dry(stretch) {
+      @offers.retain(offer => offer.stretch != stretch)
+      if not is_right { @offers.push(Offer { stretch, at: state.now }) }
+    } else if is_right and @offers.find_where(offer => offer.stretch == stretch) is some(i) {
+      offer = @offers.remove(i)
+      names = @sharers(offer, is_open, state.now)
+      for name in names { owed[name] += state.voice.record(name).trust() / names.size }
+    }
+  }
+
+  for name in players {
+    (was, driver) = (before.driver(name), state.driver(name))
+    if was.parcel is some(parcel) and driver.parcel is none {
+      owed[name] += parcel.payment(state.now)
+    }
+
+    expect driver.cash == was.cash + owed[name]
+  }
 }
 
 fn Ledger.compare(self, state: State) {
+  expect state.rewards.size == @offers.size
+  expect @offers.all(offer => state.rewards[offer.stretch] == offer.at)
+
   for name in players {
     checks = @checks.filter(one => one.name == name)
     record = state.voice.record(name)
@@ -142,6 +185,20 @@ test "in any game, the drivers' records and the motorists' evidence are as the l
 
     // The water jumps about, so that roads often reopen in that time too.
     if rng.below(8) == 0 { state.terrain = Terrain.new(rng.below(101), rng.below(101)) }
+    ledger.watch_minute(edit state, edit rng)
+    ledger.compare(state)
+  }
+}
+
+test "in any game, the rewards and their payments are as the ledger has them" (seed: Int) {
+  var state = crowded_world(:village, 40), rng = random.new(seed), ledger = Ledger {}
+  for _ in 0..120 {
+    for name in players {
+      line = line_on_low_street(state.driver(name).place, edit rng)
+      ledger.watch_command(edit state, name, line)
+    }
+
+    lap_at_low_street(edit state, edit rng)
     ledger.watch_minute(edit state, edit rng)
     ledger.compare(state)
   }
