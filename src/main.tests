@@ -500,3 +500,67 @@ test "whatever fails, a parcel is paid for once, and stays paid once that's anno
     expect not send("later", "look").contains("You're carrying")
   })
 }
+
+// Low Street floods at 08:15, and by 08:21 nobody is left on it to contradict a report.
+fn wait_for_reward(name: Str) {
+  for minutes in [10, 11] {
+    _ = send(name, "look")  // An hour's silence would close the connection.
+    wait(slow_minute * minutes + 5s)
+  }
+
+  expect send(name, "rewards").ends_with("  village-pub       flooded 6 min ago\n")
+}
+
+fn report_flood_and_quit() -> Text {
+  login = sign_up("ann")
+  wait_for_reward("ann")
+  expect send("ann", "report pub closed").contains("Thank you")
+  _ = send("ann", "quit")
+  login
+}
+
+test "a reward is paid once if the server is killed just before its minute, or just after" {
+  delay = each(slow_minute - 30s, slow_minute)
+  with_slow_server(() => {
+    login = report_flood_and_quit()
+    wait(delay)
+    scenarios.kill()
+    start([])
+    expect send("again", login).contains("There's a reward for") == (delay < slow_minute)
+    wait(slow_minute * 5)
+    expect cash_of("ann", "again") == 80
+  })
+}
+
+test "whatever fails in its minute, a reward is paid once, to a driver who has left" {
+  set_time_limit(120s)
+  with_slow_server(() => {
+    login = report_flood_and_quit()
+    simulate(() => wait(slow_minute))
+
+    is_paid = was_saved("", "COUNTY: You're paid", login, 80)
+    expect send("later", "rewards").contains("  village-pub ") == not is_paid
+    wait(slow_minute * 4)
+    expect receive("later").count("COUNTY: You're paid") == if is_paid { 0 } else { 1 }
+    expect cash_of("ann", "later") == 80
+  })
+}
+
+test "when reports race for a reward, each name gets one share, and is told with the radio off" {
+  with_slow_server(() => {
+    login = sign_up("ann")
+    wait_for_reward("ann")
+    _ = send("twin", login)
+    _ = sign_up("bo")
+    connections: List<Text> = ["ann", "twin", "bo"]
+    for connection in connections { _ = send(connection, "radio off") }
+    _ = simulate(only: [], () => {
+      tasks.map(connections, connection => send(connection, "report pub closed"))
+    })
+
+    wait(slow_minute * 2)
+    for connection in connections {
+      expect receive(connection) == "COUNTY: You're paid $25 for village-pub, and have $55.\n"
+    }
+  })
+}
