@@ -9,10 +9,12 @@ import zipfile
 
 from client import ask, connect, with_server
 
+LOGIN = "login ann 03065fd32de96d74a7578c24faadf9f7"
+
 
 async def retract_and_tow():
     ann = await connect(0)
-    await ask(ann, "login ann 03065fd32de96d74a7578c24faadf9f7", "Welcome back")
+    await ask(ann, LOGIN, "Welcome back")
     await ask(ann, "report chapel closed", "Thank you")
     await ask(ann, "tow", "You hook up Mr Mbeki")
     await ask(ann, "why chapel", "There is no road between the Chapel and the Pub")
@@ -24,7 +26,17 @@ async def retract_and_tow():
         "-30  the motorists sank on it 0 min ago (one witness, trust 30)",
     ], lines
 
+    # Valley Road is under water and the voice believes in it, but it flooded before rewards began.
+    await ask(ann, "why orchard island", "There is a road")
+    await ask(ann, "rewards", "The county has no rewards on offer.")
+
+
+async def wait_for_first_reward():
+    notice = await ask(await connect(0), LOGIN, "COUNTY: ")
+    assert "village-pub has flooded." in notice, notice
+
 
 with zipfile.ZipFile(os.path.join(os.path.dirname(__file__), "old_world.zip")) as archive:
     archive.extractall()
 with_server(["--minute", "1h"], retract_and_tow)
+with_server(["--minute", "2s"], wait_for_first_reward)
