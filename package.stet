@@ -7,7 +7,7 @@ limits src/main.stet
   may edit $--data, data
 
   // The voice, its evidence and its planner can't call on the real terrain.
-  only src/state, src/clock, src/county, src/driving, src/traffic, src/views may use src/terrain.stet
+  only src/state, src/clock, src/county, src/driving, src/inspection, src/traffic, src/views may use src/terrain.stet
 
   // Nor can they look up a splash, which only reaches the voice in a complaint.
   only src/state may use src/splashes.stet

@@ -26,9 +26,15 @@ pub fn tick(edit state: State, edit rng: Rng) {
     state.now,
   )
 
-  // Nobody's cash moves, except for a parcel that has just reached its address.
+  // Nobody's cash moves, except for a parcel that has just reached its address, and for rewards.
   claim every name: Text {
-    drivers.is_settled((old state.drivers).row(name), state.drivers.row(name), state.now)
+    rewards = state.inspection(old state.rewards, old state.terrain).earnings(name, Stretch.all)
+    drivers.is_settled((old state.drivers).row(name), state.drivers.row(name), state.now, rewards)
+  }
+
+  claim every stretch: Stretch {
+    state.rewards.get(stretch)
+      == state.inspection(old state.rewards, old state.terrain).reward_left(stretch)
   }
 
   claim state.splashes.cover(state.motorists, state.now)

@@ -1,17 +1,71 @@
 // The county knows the real roads, and rewards the drivers who put the voice right about them.
 import ./atlas { Stretch }
-import ./shares { Share }
+import ./drivers { has_gained }
+import ./shares { Settlement, Share }
 import ./state { State }
 import ./terrain { Terrain }
 
 // Looks at each road, once everyone has moved. `earlier` is the terrain of a minute ago.
 pub fn inspect(edit state: State, earlier: Terrain, believed_roads: [Stretch]) {
-  for stretch in Stretch.all {
+  proved require state.voice.believes_just(believed_roads, state.now)
+
+  // It tells the voice nothing.
+  claim identical(state, State {
+    ..old state,
+    rewards: state.rewards,
+    drivers: state.drivers,
+    news: state.news,
+  })
+
+  claim every stretch: Stretch {
+    state.rewards.get(stretch) == state.inspection(old state.rewards, earlier).reward_left(stretch)
+  }
+
+  claim every name: Text {
+    earnings = state.inspection(old state.rewards, earlier).earnings(name, Stretch.all)
+    has_gained((old state.drivers).row(name), state.drivers.row(name), earnings)
+  }
+
+  spec inspection = state.inspection(state.rewards, earlier)
+  for done, stretch in Stretch.all {
+    invariant every other: Stretch {
+      state.rewards.get(other)
+        == if Int(other) < done {
+          inspection.reward_left(other)
+        } else {
+          inspection.rewards.get(other)
+        }
+    }
+
+    invariant every name: Text {
+      earnings = inspection.earnings(name, Stretch.all[..done])
+      has_gained((old state.drivers).row(name), state.drivers.row(name), earnings)
+    }
+
     inspect_road(edit state, stretch, earlier, believed_roads.has(stretch))
   }
 }
 
 fn inspect_road(edit state: State, stretch: Stretch, earlier: Terrain, is_believed: Bool) {
+  proved require is_believed == (state.voice.balance(stretch, state.now) > 0)
+  claim identical(state, State {
+    ..old state,
+    rewards: state.rewards,
+    drivers: state.drivers,
+    news: state.news,
+  })
+
+  claim state.rewards.get(stretch)
+    == state.inspection(old state.rewards, earlier).reward_left(stretch)
+  claim every other: Stretch {
+    other == stretch or state.rewards.get(other) == (old state.rewards).get(other)
+  }
+
+  claim every name: Text {
+    payment = state.inspection(old state.rewards, earlier).payment(name, stretch)
+    has_gained((old state.drivers).row(name), state.drivers.row(name), payment)
+  }
+
   is_dry = state.terrain.is_dry(stretch)
   if is_dry != earlier.is_dry(stretch) {
     if state.rewards.swap_remove(stretch) is not none { announce_ending(edit state, stretch, []) }
@@ -19,7 +73,7 @@ fn inspect_road(edit state: State, stretch: Stretch, earlier: Terrain, is_believ
     if is_believed != is_dry { post(edit state, stretch) }
   } else if is_believed == is_dry {
     posted = state.rewards.swap_remove(stretch) else return
-    due = shares.divide(state.voice, stretch, is_dry, posted, state.now)
+    due = Settlement { stretch, is_dry, posted, now: state.now }.divide(state.voice)
     announce_ending(edit state, stretch, due)
     pay(edit state, stretch, due)
   }
@@ -49,7 +103,30 @@ fn announce_ending(edit state: State, stretch: Stretch, due: [Share]) {
 }
 
 fn pay(edit state: State, stretch: Stretch, due: [Share]) {
-  for share in due {
+  proved require due.all_distinct(share => share.name)
+  claim identical(state, State { ..old state, drivers: state.drivers, news: state.news })
+  claim every share in due {
+    has_gained((old state.drivers).row(share.name), state.drivers.row(share.name), share.dollars)
+  }
+
+  claim every name: Text {
+    due.any(share => share.name == name) or state.drivers.row(name) == (old state.drivers).row(name)
+  }
+
+  for done, share in due {
+    invariant every i in 0..done {
+      has_gained(
+        (old state.drivers).row(due[i].name),
+        state.drivers.row(due[i].name),
+        due[i].dollars,
+      )
+    }
+
+    invariant every name: Text {
+      due[..done].any(paid => paid.name == name)
+        or state.drivers.row(name) == (old state.drivers).row(name)
+    }
+
     if share.dollars == 0 { continue }
     var driver = state.driver(share.name)
     driver.cash += share.dollars

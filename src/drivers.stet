@@ -39,23 +39,32 @@ pub fn Driver.deliver(edit self, now: Minute) -> Size? {
 }
 
 // Whether ending this task has paid the driver just what it should: a parcel's price if it brought
-// them to its address, and otherwise nothing.
-pub spec fn Driver.is_paid_for(self, task: Task, was: Driver, now: Minute) -> Bool {
+// them to its address, and otherwise nothing. `rewards` is what the county has paid them besides.
+pub spec fn Driver.is_paid_for(self, task: Task, was: Driver, now: Minute, rewards: Int) -> Bool {
   if task is :driving(leg) | :fording(leg)
       and was.parcel is some(parcel)
       and parcel.to == leg.to() {
-    @place == parcel.to and @cash == was.cash + parcel.payment(now) and @parcel is none
+    @place == parcel.to and @cash == was.cash + parcel.payment(now) + rewards and @parcel is none
   } else {
-    @cash == was.cash and @parcel == was.parcel
+    @cash == was.cash + rewards and @parcel == was.parcel
   }
 }
 
-// Whether a minute has left the driver alone, or has ended their task and paid them for it.
-pub spec fn is_settled(before: Driver?, after: Driver?, now: Minute) -> Bool {
+// Whether the driver has just this much more cash, and is otherwise as they were.
+pub spec fn has_gained(before: Driver?, after: Driver?, dollars: Int) -> Bool {
+  was = before else return after is none
+  after is some(driver)
+    and driver.cash == was.cash + dollars
+    and driver == Driver { ..was, cash: driver.cash }
+}
+
+// Whether a minute has left the driver alone, or has ended their task and paid them for it, apart
+// from paying them `rewards`.
+pub spec fn is_settled(before: Driver?, after: Driver?, now: Minute, rewards: Int) -> Bool {
   if before is some(was) and was.activity is :busy(task, until) and until <= now {
-    after is some(driver) and driver.is_paid_for(task, was, now)
+    after is some(driver) and driver.is_paid_for(task, was, now, rewards)
   } else {
-    after == before
+    has_gained(before, after, rewards)
   }
 }
 

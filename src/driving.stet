@@ -272,7 +272,12 @@ pub fn advance(edit state: State) {
   })
 
   claim every name: Text {
-    drivers.is_settled((old state.drivers).row(name), state.drivers.row(name), state.now)
+    drivers.is_settled(
+      (old state.drivers).row(name),
+      state.drivers.row(name),
+      state.now,
+      rewards: 0,
+    )
   }
 
   // A driver who arrives under guidance takes the next leg by all that the vans have now shown.
@@ -289,7 +294,12 @@ pub fn advance(edit state: State) {
 
     invariant every other: Text {
       if due[..done].any(one => one.0 == other) {
-        drivers.is_settled((old state.drivers).row(other), state.drivers.row(other), state.now)
+        drivers.is_settled(
+          (old state.drivers).row(other),
+          state.drivers.row(other),
+          state.now,
+          rewards: 0,
+        )
       } else {
         state.drivers.row(other) == (old state.drivers).row(other)
       }
@@ -433,7 +443,7 @@ fn finish(edit state: State, name: Str, task: Task) {
   claim state.drivers.differs_only_at(old state.drivers, name)
   claim (old state).drivers.row(name) is some(was)
     and state.drivers.row(name) is some(driver)
-    and driver.is_paid_for(task, was, state.now)
+    and driver.is_paid_for(task, was, state.now, rewards: 0)
 
   claim has_ended(task, (old state).drivers.row(name), state.drivers.row(name))
 

@@ -6,6 +6,7 @@ import ./accounts { Accounts, Name }
 import ./atlas { Stretch }
 import ./drivers { Driver }
 import ./evidence { Minute, Witness }
+import ./inspection { Inspection }
 import ./lessons
 import ./motorists { Motorist }
 import ./news { News }
@@ -52,7 +53,17 @@ pub State is saved_state.Stored {
       proved require identical(after.splashes, before.splashes)
         or after.splashes.follow_from(before.splashes, after.voice, after.now)
 
-      // Money only moves for a parcel, a tow or the truck, and by just the right amount.
+      // No road changes without the county seeing it, and nothing else posts or ends a reward.
+      proved require if after.now == before.now {
+        identical(after.terrain, before.terrain) and identical(after.rewards, before.rewards)
+      } else {
+        every stretch: Stretch {
+          after.rewards.get(stretch)
+            == after.inspection(before.rewards, before.terrain).reward_left(stretch)
+        }
+      }
+
+      // Money only moves for a parcel, a tow, the truck or a reward, and by just the right amount.
       proved require every name: Text { after.is_fair_to(name, before) }
 
       // A name's key is never replaced or dropped, so nobody else can take the name over.
@@ -109,14 +120,25 @@ pub spec fn State.stranded_count(self) -> Int {
   @motorists.count(motorist => motorist.progress is :stranded(_, _))
 }
 
+// What the county goes by in this minute, given the rewards and the terrain of the minute before.
+pub spec fn State.inspection(self, rewards: Map<Stretch, Minute>, earlier: Terrain) -> Inspection {
+  Inspection { rewards, earlier, terrain: @terrain, voice: @voice, now: @now }
+}
+
 // Whether what has become of this driver's cash and parcel is accounted for.
 spec fn State.is_fair_to(self, name: Text, before: State) -> Bool {
   driver = @drivers.row(name) else return before.drivers.row(name) is none
   was = before.drivers.row(name) else return driver.cash == 30 and driver.parcel is none
+  rewards = if @now == before.now {
+    0
+  } else {
+    @inspection(before.rewards, before.terrain).earnings(name, Stretch.all)
+  }
+
   if was.parcel is some(parcel) and driver.parcel != parcel {
     return driver.parcel is none
       and driver.place == parcel.to
-      and driver.cash == was.cash + parcel.payment(@now)
+      and driver.cash == was.cash + parcel.payment(@now) + rewards
   }
 
   has_towed = driver.cash == was.cash + 25
@@ -125,7 +147,7 @@ spec fn State.is_fair_to(self, name: Text, before: State) -> Bool {
   has_hired_truck = driver.cash == max(was.cash - 15, 0)
     and was.activity is not :busy(_, _)
     and driver.activity is :busy(:fording(_), _)
-  driver.cash == was.cash or has_towed or has_hired_truck
+  driver.cash == was.cash + rewards or (@now == before.now and (has_towed or has_hired_truck))
 }
 
 pub fn State.sign_up(edit self, name: Name, key: Str) {
