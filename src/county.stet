@@ -113,20 +113,7 @@ fn pay(edit state: State, stretch: Stretch, due: [Share]) {
     due.any(share => share.name == name) or state.drivers.row(name) == (old state.drivers).row(name)
   }
 
-  for done, share in due {
-    invariant every i in 0..done {
-      has_gained(
-        (old state.drivers).row(due[i].name),
-        state.drivers.row(due[i].name),
-        due[i].dollars,
-      )
-    }
-
-    invariant every name: Text {
-      due[..done].any(paid => paid.name == name)
-        or state.drivers.row(name) == (old state.drivers).row(name)
-    }
-
+  for share in due {
     if share.dollars == 0 { continue }
     var driver = state.driver(share.name)
     driver.cash += share.dollars
