@@ -1,6 +1,6 @@
 # Continue Into the Lake
 
-The roads around a reservoir flood and reopen, but the navigation voice has only a survey from 1961 and what drivers have shown it. Two dozen motorists do whatever it says. You run deliveries, report closures (true or not), and tow the motorists out for a fee. Take the amphibious truck straight across, and the voice concludes that there's a road.
+The roads around a reservoir flood and reopen, but the navigation voice has only a survey from 1961 and what drivers have shown it. Two dozen motorists do whatever it says. You run deliveries, report closures (true or not), tow the motorists out for a fee, and collect the county's rewards for putting the voice right. Take the amphibious truck straight across, and the voice concludes that there's a road.
 
 ## Running it
 
@@ -45,6 +45,12 @@ A motorist complains 20 minutes after the splash, or at the tow if that's sooner
 - Otherwise, you're borne out if your latest evidence at the complaint says closed, and is under an hour old.
 - Nobody else is checked, and nobody is checked twice within an hour on one stretch.
 
+When a road floods or reopens and the voice has it wrong, the county posts a reward. The radio announces it, `rewards` lists those on offer, and `look` suggests the report to make.
+- The reward is settled in the first minute that the county finds the voice has the road right. It looks after the vans and motorists have moved, and before what players type.
+- You share it if your latest report or journey on that road is true, dates from the minute of the change or later, and is under six hours old. You needn't be nearby, or signed in.
+- You get your trust in dollars, divided by the number who share, and rounded down. That changes no record.
+- It's withdrawn if nobody qualifies, or if the road changes again first. There's none for open water, for a road that never floods, or for undoing a lie told after the settlement.
+
 ## What's proved
 **The voice doesn't peek.**
 - It believes in a road just when the survey and the witnesses' weights add up to more than 0. The weights, trust and records are exactly as above.
@@ -75,10 +81,18 @@ That's proved of all the vans that arrive in a minute, and of each motorist's st
 That the server makes those notes for an older release's world as it starts is only tested, as is the wording of a verdict.
 
 **Money is paid once.**
-- In every change that the server saves, a driver's cash only moves for a parcel, a tow or the truck, and a parcel only goes away by being paid for at its address.
+- In every change that the server saves, a driver's cash only moves for a parcel, a tow, the truck or a reward, and a parcel only goes away by being paid for at its address.
 - Arriving there always pays just the parcel's price, with $20 more if it's in time. How that price and the deadline are set is only tested.
 - A tow is accepted just when the driver isn't busy and has a motorist within reach. It pays $25 to that driver alone, and leaves one motorist fewer in the lake.
 - The truck costs $15, or all that a poorer driver has if there's no dry way out. No action touches another driver's van or cash.
+
+**The county pays once, for the truth.**
+- In every change that the server saves, rewards are posted and ended just as above, and each driver gets exactly their shares, on top of any parcel.
+- A payment uses up its reward in the same change, and only another flooding or reopening posts a new one. One reward's shares add up to $100 at most.
+- A driver is only paid if their latest evidence on that road is true, and is dated in or after the minute of the posting.
+- The county's look at the roads leaves the voice exactly as it was.
+
+What players are told about rewards, by the radio, `rewards`, `look` and the notice of a payment, is only tested.
 
 **A name belongs to its key.**
 - A connection only runs an action under a name that it has just signed up for, or for which it gave a key with the right hash. A name's hash is never replaced or dropped.
@@ -88,7 +102,7 @@ The proofs take the store's word for how its tables behave. Nearly all are about
 
 The compiler also refuses any call to the terrain or the notes of splashes from the voice's modules, lets only the code for connections test a key, and keeps that code from calling an action except by the proved way (package.stet). That cash is never negative is checked at run time.
 
-The rest is only tested. That includes reading a typed line, the other replies, that a key is never saved, logged or shown to anyone else, the limits on sign-ups and wrong keys, and races between players. So is recovery: a sign-up, a report, a tow, a truck and a delivery are each tried with a crash, a power loss or a bad disk at each step, and the blame for a splash with a restart. Whole games' verdicts are compared with a slow model, in src/ledger.tests. test/crowd.py runs the built server with 1,000 drivers, and slow/full_valley.sh with 10,000. test/rush_hour.py has 10,000 arrive in one minute, test/mass_blame.py has them all vouch for a flooded road, and test/flood.py floods it with strangers.
+The rest is only tested. That includes reading a typed line, the other replies, that a key is never saved, logged or shown to anyone else, the limits on sign-ups and wrong keys, and races between players. So is recovery: a sign-up, a report, a tow, a truck, a delivery and a reward are each tried with a crash, a power loss or a bad disk at each step, and the blame for a splash with a restart. Whole games' verdicts and rewards are compared with a slow model, in src/ledger.tests. test/crowd.py runs the built server with 1,000 drivers, and slow/full_valley.sh with 10,000. test/rush_hour.py has 10,000 arrive in one minute, test/mass_blame.py has them all vouch for a flooded road, test/mass_reward.py has them share one reward, and test/flood.py floods it with strangers.
 
 ## Where things are
 | In src/ | |
@@ -98,6 +112,7 @@ The rest is only tested. That includes reading a typed line, the other replies, 
 | drivers, driving, parcels, towing | what players do |
 | motorists, traffic, clock | what happens by itself |
 | splashes | on whose word each motorist went in, until they complain |
+| county, shares | the rewards, and who gets what |
 | commands, views, chart, news, refusal | what players type and see |
 | main, talk, accounts, state | the server, what it saves, and the rules of every change |
-| lessons | for claims only: what the voice is due to learn, and when |
+| lessons, inspection | for claims only: what the voice is due to learn, and the county to do |
