@@ -10,20 +10,24 @@ None.
 4. When I ask why, I'm shown the evidence that the voice really decides by.
 5. A tow or a delivery is paid once, to one driver, and I never owe money.
 6. Nobody drives or reports under my name without my key, and what the server has confirmed survives a crash.
-7. If a motorist goes in on my word of under an hour ago, the complaint contradicts me whatever I show afterward, unless I've been checked there within the hour.
+7. If a motorist goes in on my word of under an hour ago, the complaint contradicts me whatever I show or retract afterward, unless I've been checked there within the hour.
 8. Until a motorist complains, the voice's beliefs, routes and trust are the same as if that motorist were still on the road.
 9. Each flooding or reopening is paid for at most once, crash or no crash, and with $100 at most, however many drivers report it and however often.
 10. I only get a share of a reward if my latest evidence on that road is true and was given since it changed.
 11. The county tells the voice nothing. Given the same reports and journeys, its beliefs, routes and trust are the same as with no rewards.
+12. A retraction takes away just my own report's weight on that stretch. Everyone else's evidence, and mine elsewhere, stays as it was.
+13. Neither a retraction's answer nor its effect on the voice depends on where the water really is.
 
 ## Other rules
 - A witness is a name with a key. The survey is evidence. The motorists are one witness.
 - A repeated true report may build a record, up to a trust of 100. That's one witness with a good record.
 - The voice knows where the places are, and which are neighbors. It can only come to believe in a road between neighbors.
 - Repeating a report renews its date. It doesn't add weight beyond the witness's trust.
-- A report has to be made while parked at one end of the stretch. Every finished journey is evidence, whether or not the driver wants it to be.
+- A report has to be made, or retracted, while parked at one end of the stretch. Every finished journey is evidence, whether or not the driver wants it to be.
+- A driver can retract their latest evidence on a stretch just if it's a report, and is under six hours old. They then have none there: nothing weighs, is listed by `why`, is checked by a journey or shares a reward, and what the report replaced doesn't come back, even if that was a journey.
+- A report that's retracted before a splash isn't blamed for it, and one that's retracted before a complaint isn't borne out by it. One that's retracted in the minute of the splash or later is still blamed, by rule 7.
 - A journey by another witness, a player's own sinking included, is dated from its end. It checks only a driver's latest evidence, within an hour of it.
-- A driver is checked at most once an hour on each stretch, counted from one verdict to the next. The voice can't tell a lie from a road that has since flooded.
+- A driver is checked at most once an hour on each stretch, counted from one verdict to the next, whatever they retract in between. The voice can't tell a lie from a road that has since flooded.
 - A van covers a kilometer a minute, and the truck half that. A vehicle that sets off on a dry road gets through, even if the road floods meanwhile.
 - In each minute, all the vans arrive before any is guided onward, then the motorists move, and then the county looks at each road. What players type comes after that. So a van's journey that ends in the minute of a splash came before it, and a report in that minute came after.
 - A van stops at the water, and the voice learns nothing from that. A player who continues loses 12 minutes, and the voice learns that they sank.
