@@ -15,12 +15,13 @@ pub const checking_period = 60
 pub type Witness = driver(Text) | motorists
 
 // What a witness has shown the voice about a stretch. It can't tell what kind of vehicle made a
-// journey.
-pub table Finding | is_open: Bool | is_journey: Bool {
-  said_open       | true          | false
-  said_closed     | false         | false
-  got_through     | true          | true
-  sank            | false         | true
+// journey. A retracted report says neither open nor closed.
+pub table Finding | is_open: Bool? | is_journey: Bool {
+  said_open       | true           | false
+  said_closed     | false          | false
+  got_through     | true           | true
+  sank            | false          | true
+  retracted       | none           | false
 }
 
 pub data Report { finding: Finding, at: Minute, checked_at: Minute? }
@@ -127,6 +128,16 @@ pub fn Dossier.file(edit self, witness: Witness, finding: Finding, at: Minute) {
   @reports[witness] = Report { finding, at, checked_at }
 }
 
+// Returns false if the driver has no report here to retract. A retracted one stays on file until
+// it would have faded, or its driver could escape a complaint, or be checked twice in an hour.
+pub fn Dossier.retract(edit self, name: Str, now: Minute) -> Bool {
+  edit report = @reports.get(:driver(name)) else return false
+  if report.finding is not :said_open | :said_closed { return false }
+  if now - report.at >= report_lifetime { return false }
+  report.finding = :retracted
+  true
+}
+
 // Whether the motorist who gave this report set off, or went in, after the splash.
 pub spec fn Report.began_after(self, splash: Minute, km: Km) -> Bool {
   @at > splash + if @finding is :got_through { km } else { 0 }
@@ -147,7 +158,7 @@ pub fn Dossier.file_splash(edit self, splash: Minute, km: Km) {
 // arrive before the motorists move, and what drivers type comes afterward.
 fn Report.vouches_at(self, splash: Minute) -> Bool {
   came_first = @at < splash or (@at == splash and @finding.is_journey)
-  @finding.is_open and came_first and splash - @at < checking_period
+  @finding.is_open == true and came_first and splash - @at < checking_period
 }
 
 pub spec fn Dossier.was_vouching(self, name: Text, splash: Minute) -> Bool {
@@ -183,9 +194,9 @@ fn Report.judge(self, name: Str, outcome: Outcome, now: Minute) -> Bool? {
   is_recent = now - @at < checking_period
   match outcome {
     :journey(:driver(traveler), _) if traveler == name => none
-    :journey(_, got_through) if is_recent => @finding.is_open == got_through
+    :journey(_, got_through) if is_recent => (try @finding.is_open) == got_through
     :complaint(vouchers) if vouchers.has(name) => false
-    :complaint(_) if is_recent and not @finding.is_open => true
+    :complaint(_) if is_recent and @finding.is_open == false => true
     else => none
   }
 }
@@ -197,12 +208,12 @@ pub spec fn Report.verdict(self, witness: Witness, outcome: Outcome, now: Minute
   if @checked_at is some(at) and now < at + 60 { return none }
   match outcome {
     :journey(traveler, got_through) => {
-      if witness == traveler or now >= @at + 60 { return none }
+      if witness == traveler or @finding is :retracted or now >= @at + 60 { return none }
       @finding.is_open == got_through
     }
     :complaint(vouchers) => {
       if vouchers.has(name) { return false }
-      if @finding.is_open or now >= @at + 60 { return none }
+      if @finding is not :said_closed | :sank or now >= @at + 60 { return none }
       true
     }
   }

@@ -162,7 +162,7 @@ fn Ledger.compare(self, state: State) {
     shown = state.voice.dossier(stretch).reports
       .get(:motorists)
       .map(one => (one.finding.is_open, Int(one.at)))
-    expect shown == latest(@entries, :motorists, stretch).map(one => (one.is_open, one.at))
+    expect shown == latest(@entries, :motorists, stretch).map(one => (some(one.is_open), one.at))
   }
 }
 

@@ -12,6 +12,7 @@ table deed(finding: Finding) -> Str {
   :said_closed => "reported it closed"
   :got_through => "drove it"
   :sank        => "sank on it"
+  :retracted   => "retracted a report made"
 }
 
 fn signed(weight: Int) -> Text {

@@ -79,6 +79,14 @@ pub fn Voice.hear(edit self, witness: Witness, stretch: Stretch, is_open: Bool, 
   @dossiers.put(stretch.name, dossier)
 }
 
+// Withdraws a driver's report. Returns false if they have none there to retract.
+pub fn Voice.retract(edit self, name: Str, stretch: Stretch, now: Minute) -> Bool {
+  var dossier = @dossier(stretch)
+  if not dossier.retract(name, now) { return false }
+  @dossiers.put(stretch.name, dossier)
+  true
+}
+
 // Whether each driver who was due a check has had just one, and every other record is as it was.
 // The time of each check is noted, so nothing else here can check them for an hour.
 spec fn Voice.has_checked(
@@ -252,7 +260,11 @@ pub data Testimony { witness: Witness, report: Report, weight: Int }
 
 spec fn Voice.vote(self, witness: Witness, report: Report, now: Minute) -> Int {
   weight = evidence.weight(@trust(witness), report.at, now)
-  if report.finding.is_open { weight } else { -weight }
+  match report.finding {
+    :said_open | :got_through => weight
+    :said_closed | :sank => -weight
+    :retracted => 0
+  }
 }
 
 spec fn survey_vote(stretch: Stretch) -> Int {
@@ -296,7 +308,11 @@ pub fn Voice.case_for(self, stretch: Stretch, now: Minute) -> Case {
     Testimony {
       witness: entry.key,
       report: entry.value,
-      weight: if entry.value.finding.is_open { weight } else { -weight },
+      weight: match entry.value.finding.is_open {
+        some(true) => weight
+        some(false) => -weight
+        none => 0
+      },
     }
   })
 

@@ -70,6 +70,38 @@ test "repeating a report or a journey gets a driver checked at most once an hour
   expect checked_at == [0, 60, 120]
 }
 
+test "a retracted report has no weight, and no journey checks it" {
+  (is_open, got_through) = (each(false, true), each(false, true))
+  var voice = Voice.new()
+  voice.hear(ann, :chapel_pub, is_open, 0)
+  expect voice.retract("ann", :chapel_pub, 5)
+  expect voice.case_for(:chapel_pub, 5).testimony.all(one => one.weight == 0)
+  expect voice.observe(bo, :chapel_pub, got_through, 10) == []
+}
+
+test "only a report can be retracted, and only once" {
+  var voice = Voice.new()
+  expect not voice.retract("ann", :pub_mill, 0)
+  _ = voice.observe(ann, :pub_mill, each(false, true), 0)
+  expect not voice.retract("ann", :pub_mill, 0)
+  voice.hear(ann, :pub_mill, true, 0)
+  expect not voice.retract("bo", :pub_mill, 0) and not voice.retract("ann", :pub_farm, 0)
+  expect voice.retract("ann", :pub_mill, 0)
+  expect not voice.retract("ann", :pub_mill, 0)
+}
+
+test "retracting a report and making it again doesn't get a driver checked twice in an hour" {
+  var voice = Voice.new(), checked_at = List<Int>()
+  for now in 0..150 {
+    voice.hear(ann, :pub_mill, true, now)
+    if voice.observe(bo, :pub_mill, true, now) != [] { checked_at.push(now) }
+    expect voice.retract("ann", :pub_mill, now)
+    voice.forget_faded(now)
+  }
+
+  expect checked_at == [0, 60, 120]
+}
+
 test "a record is the last ten checks, so a liar can recover" {
   var record = Record.new()
   for _ in 0..30 { record = record.with_check(false) }
