@@ -19,6 +19,7 @@ limits src/main.stet
   only src/commands, src/clock, src/towing may use src/driving.stet
   only src/commands, src/views may use src/towing.stet
   only src/driving may use src/voice.Voice.hear
+  only src/driving may use src/voice.Voice.retract
 
   // Every change has to prove the rules in src/state.stet.
   nobody may use saved_state.Tx.skip_proof

@@ -32,6 +32,7 @@ pub type Action =
   | tow
   | job
   | report(to: Place, is_open: Bool)
+  | retract(Place)
 
 pub type Command = query(Query) | action(Action) | radio(is_on: Bool) | quit
 
@@ -47,6 +48,7 @@ const help = """
   continue             at the water's edge, do as you're told
   report PLACE closed  tell the voice that the way from here to there is closed
   report PLACE open    or that it's open (it has no way to look)
+  retract PLACE        withdraw your report on the way from here to there, and say nothing
   why [PLACE] PLACE    ask why the voice does or doesn't believe in a road
   stranded             list the motorists who are in the lake
   tow                  pull out one who's near you (pays ${towing.fee})
@@ -74,6 +76,7 @@ pub fn parse(words: [Text]) -> Command {
     ["drive", place] => :action(:drive(parse_place(place)))
     ["report", place, "open"] => :action(:report(parse_place(place), true))
     ["report", place, "closed"] => :action(:report(parse_place(place), false))
+    ["retract", place] => :action(:retract(parse_place(place)))
     ["why", to] => :query(:why(none, parse_place(to)))
     ["why", from, to] => :query(:why(parse_place(from), parse_place(to)))
     ["stranded"] => :query(:stranded)
@@ -197,5 +200,6 @@ pub fn perform(edit state: State, name: Str, action: Action, seed: Int) -> Text 
     :job => driving.take_job(edit state, name, edit rng)
     :tow => towing.tow(edit state, name)
     :report(to, is_open) => driving.report(edit state, name, to, is_open)
+    :retract(to) => driving.retract(edit state, name, to)
   }
 }

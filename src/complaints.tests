@@ -2,7 +2,7 @@
 import random
 import ./accounts { Name }
 import ./atlas { Stretch }
-import ./helpers { add_motorist, likely_line, news_for, pass, play, players, world_at }
+import ./helpers { add_motorist, likely_line, news_for, pass, pass_until, play, players, world_at }
 import ./speech
 import ./splashes { Splashes }
 import ./state { State }
@@ -18,8 +18,6 @@ fn at_the_pub() -> State {
 
   state
 }
-
-fn pass_until(edit state: State, minute: Int) { pass(edit state, minute - state.now) }
 
 fn play_at(edit state: State, minute: Int, name: Str, line: Str) {
   pass_until(edit state, minute)

@@ -3,8 +3,8 @@ import random
 import ./accounts { Name }
 import ./clock
 import ./helpers {
-  add_motorist, crowded_world, lap_at_low_street, line_on_low_street, news_for, pass, play, players,
-  world_at,
+  add_motorist, crowded_world, lap_at_low_street, line_on_low_street, news_for, pass, pass_until,
+  play, players, world_at,
 }
 import ./parcels { Parcel }
 import ./evidence
@@ -33,8 +33,6 @@ fn add_checks(edit state: State, name: Str, count: Size, was_right: Bool) {
     _ = state.voice.observe(:motorists, stretch, true, state.now)
   }
 }
-
-fn pass_until(edit state: State, minute: Int) { pass(edit state, minute - state.now) }
 
 // Has the water cross the road in this minute, and then keeps it well clear of any road's level.
 fn change_at(edit state: State, minute: Int, floods: Bool) {

@@ -252,6 +252,15 @@ pub fn report(edit state: State, name: Str, to: Place, is_open: Bool) -> Text {
   speech.acknowledge(state.voice, stretch, is_open, state.now)
 }
 
+pub fn retract(edit state: State, name: Str, to: Place) -> Text {
+  stretch = way_out(free_driver(state, name).place, to).stretch
+  if not state.voice.retract(name, stretch, state.now) {
+    fail refuse("You have no report on {stretch.label()} to retract.")
+  }
+
+  speech.acknowledge_retraction(state.voice, stretch, state.now)
+}
+
 // Ends each task whose time is up, and then guides the drivers who have arrived somewhere.
 pub fn advance(edit state: State) {
   // However many arrive, the evidence is weighed once, and no journey copies it.

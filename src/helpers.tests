@@ -40,6 +40,8 @@ pub fn pass(edit state: State, minutes: Int) {
   }
 }
 
+pub fn pass_until(edit state: State, minute: Int) { pass(edit state, minute - state.now) }
+
 // Runs a line as the server does, and returns the reply.
 pub fn play(edit state: State, name: Str, line: Str) -> Text {
   var draft = copy state

@@ -64,6 +64,11 @@ pub fn acknowledge(voice: Voice, stretch: Stretch, is_open: Bool, now: Minute) -
   "VOICE: Noted, but I still have {stretch.label()} as {opinion}. You may ask why."
 }
 
+pub fn acknowledge_retraction(voice: Voice, stretch: Stretch, now: Minute) -> Text {
+  opinion = if voice.believes(stretch, now) { "open" } else { "closed" }
+  "VOICE: Withdrawn. I have {stretch.label()} as {opinion}."
+}
+
 pub fn change_of_mind(stretch: Stretch, believes: Bool) -> Text {
   ends = "between {stretch.a.title} and {stretch.b.title}"
   if believes {
