@@ -126,6 +126,38 @@ test "a lie that's taken back before the splash isn't blamed" {
   expect trust(state, "ann") == 55 and trust(state, "bo") == 35 and trust(state, "cy") == 35
 }
 
+test "retracting a lie saves its teller just if that comes before the splash" {
+  (minute, expected) = each((99, 50), (100, 35), (119, 35))
+  var state = at_the_pub()
+  for name in ["ann", "bo"] { play_at(edit state, 95, name, "report chapel open") }
+  if minute >= 100 { splash_at(edit state, 100) }
+  pass_until(edit state, minute)
+  expect play(edit state, "ann", "retract chapel").starts_with("VOICE: Withdrawn.")
+  if minute < 100 { splash_at(edit state, 100) }
+  pass_until(edit state, 120)
+  expect trust(state, "ann") == expected and trust(state, "bo") == 35
+  expect not why(state, :chapel_pub).contains("ann")
+}
+
+test "a lie that's retracted is still blamed once the voice has done its hourly forgetting" {
+  var state = at_the_pub()
+  play_at(edit state, 51, "ann", "report chapel open")
+  splash_at(edit state, 110)
+  play_at(edit state, 111, "ann", "retract chapel")
+  pass_until(edit state, 130)
+  expect trust(state, "ann") == 35
+}
+
+test "a complaint doesn't bear out a report of closed that has been retracted" {
+  var state = at_the_pub()
+  play_at(edit state, 95, "ann", "report chapel open")
+  splash_at(edit state, 100)
+  for name in ["bo", "cy"] { play_at(edit state, 101, name, "report chapel closed") }
+  play_at(edit state, 102, "bo", "retract chapel")
+  pass_until(edit state, 120)
+  expect verdicts(state, "bo") == [] and trust(state, "cy") == 55
+}
+
 // Village-pub floods at 40.
 fn set_level_at(edit state: State, minute: Int, level: Level) {
   pass_until(edit state, minute - 1)
@@ -191,7 +223,7 @@ test "a sinking doesn't replace a later one, but still checks the drivers" {
 }
 
 type Age = Int where 1 <= it <= 59
-type Choice = Int where 0 <= it <= 4
+type Choice = Int where 0 <= it <= 5
 
 // Each list in `afterward` is what ann does in one minute.
 test "whatever I show afterward, a motorist who went in on my word contradicts me" (
@@ -212,6 +244,7 @@ test "whatever I show afterward, a motorist who went in on my word contradicts m
     lines: List<Text> = [
       "report {other_end} closed",
       "report {other_end} open",
+      "retract {other_end}",
       "ford {other_end}",
       "drive {other_end}\ncontinue",
       "tow",

@@ -53,6 +53,11 @@ fn report_at(edit state: State, minute: Int, name: Str, words: Str) {
   expect play(edit state, name, "report {words}").starts_with("VOICE: ")
 }
 
+fn retract_at(edit state: State, minute: Int, name: Str) {
+  pass_until(edit state, minute)
+  expect play(edit state, name, "retract pub").starts_with("VOICE: Withdrawn.")
+}
+
 fn announcements(state: State) -> List<Text> {
   state.news.since(0, "ann", true)
     .filter_map(item => some(copy try item.strip_prefix("[radio] COUNTY: ")))
@@ -281,6 +286,54 @@ test "in any game, the voice is just as it would be if no reward were ever paid"
       expect state.voice.case_for(stretch, state.now) == twin.voice.case_for(stretch, twin.now)
     }
   }
+}
+
+// ## Retractions
+
+test "a retracted report earns no share, and doesn't dilute the others" {
+  var state = at_the_village()
+  flood_at(edit state, 120)
+  for name in players { report_at(edit state, 125, name, "pub closed") }
+  retract_at(edit state, 125, "bo")
+  pass_until(edit state, 126)
+  expect gains(state) == [50, 0, 0, 0]
+}
+
+test "a reward stays on offer if every report is retracted before the county looks" {
+  var state = at_the_village()
+  flood_at(edit state, 120)
+  for name in players { report_at(edit state, 125, name, "pub closed") }
+  for name in players { retract_at(edit state, 125, name) }
+  pass_until(edit state, 126)
+  expect gains(state) == [0, 0, 0, 0] and state.rewards.get(:village_pub) == 120
+}
+
+test "a retraction that puts the voice right settles a reward, and earns none of it" {
+  var state = world_at(:village, 45)
+  for name in ["cy", "di"] { join(edit state, name) }
+  add_checks(edit state, "di", 10, true)
+  report_at(edit state, 299, "di", "pub closed")
+  reopen_at(edit state, 300)
+  report_at(edit state, 301, "ann", "pub open")
+  expect play(edit state, "ann", "why pub").contains("-34  in all")
+  retract_at(edit state, 310, "di")
+  expect announcements(state) == [reopening_notice]
+
+  seen = state.news.latest
+  pass_until(edit state, 311)
+  expect state.news.since(seen, "di", true) == [
+    "[radio] VOICE: Good news. There is a road between the Village and the Pub.",
+    "[radio] COUNTY: The reward for village-pub goes to ann.",
+  ]
+  expect gains(state) == [50, 0, 0, 0]
+}
+
+test "retracting a report that has been paid for keeps the money, and posts no new reward" {
+  var state = after_one_reward()
+  retract_at(edit state, 126, "ann")
+  report_at(edit state, 130, "ann", "pub closed")
+  pass_until(edit state, 135)
+  expect gains(state) == [50, 0, 0, 0] and announcements(state).size == 2
 }
 
 // ## What players see
