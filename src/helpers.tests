@@ -83,6 +83,7 @@ pub fn likely_line(place: Place, edit rng: Rng) -> Text {
   lines: List<Text> = [
     "report {next} open",
     "report {next} closed",
+    "retract {next}",
     "drive {next}",
     "ford {next}",
     "go {far}",
@@ -116,12 +117,13 @@ pub fn line_on_low_street(place: Place, edit rng: Rng) -> Text {
   lines: List<Text> = [
     "report {next} open",
     "report {next} closed",
+    "retract {next}",
     "drive {next}",
     "ford {next}",
     "continue",
     "tow",
   ]
 
-  // Most are reports, since the others keep a driver busy.
-  copy lines[rng.below(if rng.below(4) == 0 { lines.size } else { 2 })]
+  // Most are reports or retractions, since the others keep a driver busy.
+  copy lines[rng.below(if rng.below(4) == 0 { lines.size } else { 3 })]
 }

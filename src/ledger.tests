@@ -10,8 +10,16 @@ import ./helpers {
 import ./state { State }
 import ./terrain { Level, Terrain }
 
-// `began` is when the traveler set off or went in.
-data Entry { witness: Witness, stretch: Stretch, is_open: Bool, at: Int, began: Int }
+type Kind = journey | report | retraction
+
+data Entry {
+  witness: Witness,
+  stretch: Stretch,
+  is_open: Bool,
+  at: Int,
+  began: Int,  // when the traveler set off or went in
+  kind: Kind = :journey,
+}
 
 data Check { name: Text, stretch: Stretch, was_right: Bool, at: Int }
 
@@ -26,8 +34,15 @@ data Ledger {
   departures: Map<Text, (Int, Int)> = Map(),
 }
 
+// After a retraction, a driver is saying nothing.
 fn latest(entries: [Entry], witness: Witness, stretch: Stretch) -> Entry? {
-  entries.last_where(entry => entry.witness == witness and entry.stretch == stretch)
+  last = try entries.last_where(entry => entry.witness == witness and entry.stretch == stretch)
+  if last.kind is :retraction { none } else { last }
+}
+
+fn stretch_toward(state: State, name: Str, word: Str) -> Stretch {
+  atlas.legs_from(state.driver(name).place).first_where(way => way.to().name == word)?.stretch
+    else panic("no way to {word}")
 }
 
 fn Ledger.check(edit self, name: Str, stretch: Stretch, was_right: Bool, now: Int) {
@@ -67,16 +82,24 @@ fn Ledger.watch_command(edit self, edit state: State, name: Str, line: Str) {
   (motorists, now) = (copy state.motorists, state.now)
   reply = play(edit state, name, line)
   if line.words().list() is ["report", word, finding] and reply.starts_with("VOICE") {
-    leg = atlas.legs_from(state.driver(name).place).first_where(way => way.to().name == word)
-      else panic("no such way: {line}")
-    is_open = finding == "open"
     @entries.push(Entry {
       witness: :driver(name),
-      stretch: leg.stretch,
-      is_open,
+      stretch: stretch_toward(state, name, word),
+      is_open: finding == "open",
       at: now,
       began: now,
+      kind: :report,
     })
+  }
+
+  if line.words().list() is ["retract", word] and state.driver(name).activity is not :busy(_, _) {
+    held = latest(@entries, :driver(name), stretch_toward(state, name, word))
+    if held is some(entry) and entry.kind is :report and now - entry.at < 6 * 60 {
+      expect reply.starts_with("VOICE: Withdrawn.")
+      @entries.push(Entry { ..entry, kind: :retraction })
+    } else {
+      expect reply.starts_with("You have no report")
+    }
   }
 
   for i, was in motorists {
@@ -178,7 +201,7 @@ test "in any game, the drivers' records and the motorists' evidence are as the l
       line = likely_line(state.driver(name).place, edit rng)
 
       // Ann stays where she is, so that her story often changes between a splash and its complaint.
-      if name != "ann" or line == "tow" or line.starts_with("report") {
+      if name != "ann" or line.cut(' ').0 is "tow" | "report" | "retract" {
         ledger.watch_command(edit state, name, line)
       }
     }

@@ -1,6 +1,11 @@
 // Retracting a report. Unless a test says otherwise, it's about village-pub, which is dry.
-import ./helpers { news_for, pass, pass_until, play, players, world_at }
+import random
+import ./atlas { Place, Stretch }
+import ./clock
+import ./helpers { crowded_world, news_for, pass, pass_until, play, players, take_turns, world_at }
 import ./state { State }
+import ./terrain { Level, Terrain }
+import ./voice { Testimony }
 
 const now_open = "VOICE: Withdrawn. I have village-pub as open."
 
@@ -124,4 +129,38 @@ test "the radio announces a retraction's change of mind in the next minute" {
   pass(edit state, 1)
   expect state.news.since(seen, "bo", true)
     == ["[radio] VOICE: Good news. There is a road between the Village and the Pub."]
+}
+
+// All the evidence that has any weight, and the stretch that each piece is about.
+fn weighty_evidence(state: State) -> List<(Stretch, Testimony)> {
+  Stretch.all.flat_map(stretch => {
+    state.voice.case_for(stretch, state.now).testimony
+      .filter(one => one.weight != 0)
+      .map(one => (stretch, copy one))
+  })
+}
+
+test "in any game, a retraction takes away just its driver's weight there, whatever the water" (
+  start: Place,
+  level: Level,
+  seed: Int,
+) {
+  var state = crowded_world(start, level), rng = random.new(seed)
+  for _ in 0..60 {
+    take_turns(edit state, edit rng)
+    ways = atlas.legs_from(state.driver("ann").place)
+    way = ways[rng.below(ways.size)]
+    var tried = copy state
+    var twin = State { ..copy state, terrain: Terrain.new(rng.below(101), rng.below(101)) }
+    reply = play(edit tried, "ann", "retract {way.to().name}")
+    expect play(edit twin, "ann", "retract {way.to().name}") == reply
+
+    var expected = weighty_evidence(state)
+    if reply.starts_with("VOICE: Withdrawn.") {
+      expected.retain(((stretch, one)) => stretch != way.stretch or one.witness != :driver("ann"))
+    }
+
+    expect weighty_evidence(tried) == expected and weighty_evidence(twin) == expected
+    clock.tick(edit state, edit rng)
+  }
 }
