@@ -286,6 +286,54 @@ test "whatever fails, a report that the voice thanked you for is kept" {
   })
 }
 
+test "a retraction is kept if the server is killed just after its answer" {
+  with_slow_server(() => {
+    login = sign_up("ann")
+    _ = send("ann", "report pub closed")
+    wait(slow_minute * 5)
+    expect send("ann", "retract pub").ends_with("VOICE: Withdrawn. I have village-pub as open.\n")
+    scenarios.kill()
+    start([])
+    expect send("again", login).contains("Welcome back")
+    why = send("again", "why pub")
+    expect why.contains("in all") and not why.contains(" ann ")
+  })
+}
+
+test "whatever fails, a retraction that the voice confirmed is kept" {
+  with_slow_server(() => {
+    login = sign_up("ann")
+    expect send("ann", "report farm closed").contains("Thank you")
+    reply = simulate(() => send("ann", "retract farm"))
+
+    expect send("again", login).contains("Welcome back")
+    is_listed = send("again", "why farm").contains("ann reported it closed")
+    expect if reply.contains("Withdrawn") { not is_listed } else { true }
+    expect if reply.contains("nothing happened") { is_listed } else { true }
+  })
+}
+
+test "when two retractions of one report race with another driver's report, just it is withdrawn" {
+  with_slow_server(() => {
+    _ = send("twin", sign_up("ann"))
+    _ = sign_up("bo")
+    _ = send("ann", "report pub closed")
+    moves: List<(Text, Text)> = [
+      ("ann", "retract pub"),
+      ("twin", "retract pub"),
+      ("bo", "report pub closed"),
+    ]
+    replies = simulate(only: [], () => {
+      tasks.map(moves, ((connection, line)) => send(connection, line))
+    })
+
+    expect replies.count(reply => reply.contains("Withdrawn")) == 1
+    expect replies.count(reply => reply.contains("You have no report")) == 1
+    why = send("bo", "why pub")
+    expect why.contains("bo reported it closed") and not why.contains(" ann ")
+  })
+}
+
 // Reads on to the tow's own answer, since `send` may return in the pause after some unread news.
 fn try_to_tow(name: Str) -> Text {
   reply = scenarios.write_bytes_until(name, "tow\n", 2s, so_far => {
@@ -343,11 +391,12 @@ fn lure_motorist() {
 }
 
 test "a restart between the splash and the complaint doesn't save a liar from the blame" {
-  loses_power = each(false, true)
+  (loses_power, retracts) = (each(false, true), each(false, true))
   with_server(() => {
     login = sign_up("ann")
     lure_motorist()
     for finding in ["closed", "open", "closed"] { _ = send("ann", "report chapel {finding}") }
+    if retracts { expect send("ann", "retract chapel").contains("Withdrawn") }
     if loses_power { power_loss() } else { scenarios.kill() }
     start([])
     expect send("again", login).contains("Welcome back")
@@ -356,14 +405,16 @@ test "a restart between the splash and the complaint doesn't save a liar from th
   })
 }
 
-test "when a retraction, a tow and another report race, just the liar is blamed" {
+test "when taking a lie back, a tow and another report race, just the liar is blamed" {
+  // After a retraction, bo's word that it's open would stand alone, and send in another motorist.
+  (taking_back, finding) = each(("report chapel closed", "open"), ("retract chapel", "closed"))
   with_server(() => {
     names: List<Text> = ["ann", "bo", "cy"]
     for name in names { _ = sign_up(name) }
     for name in names[1..] { _ = send(name, "drive pub") }
     lure_motorist()
 
-    lines: List<Text> = ["report chapel closed", "report chapel open", "tow"]
+    lines: List<Text> = [taking_back, "report chapel {finding}", "tow"]
     replies = simulate(only: [], () => tasks.map_index(3, i => send(names[i], lines[i])))
     wait(21s)
     for i, name in names {

@@ -25,11 +25,25 @@ async def report(numbers):
         connection[1].close()
 
 
+# `why` lists twelve, and sums up the rest. The motorists may be among them.
+async def count_witnesses(watcher):
+    rest = await ask(watcher, "why pub", "more, taken together")
+    return 12 + int(rest.split()[1])
+
+
 async def fill_valley(login):
     await asyncio.gather(*(report(range(1 + i, MAX_DRIVERS, AT_ONCE)) for i in range(AT_ONCE)))
     watcher = await connect(0)
     await ask(watcher, login, "There's a reward for `report pub closed`.")
     await ask(watcher, "rewards", "  village-pub       flooded ")
+    await ask(watcher, "report pub closed", "Thank you")
+
+    # The last of them has second thoughts, and then third ones.
+    before = await count_witnesses(watcher)
+    await ask(watcher, "retract pub", "Withdrawn. I have village-pub as closed.")
+    after = await count_witnesses(watcher)
+    print(f"a retraction left {after} of {before} witnesses")
+    assert after == before - 1
     await ask(watcher, "report pub closed", "Thank you")
 
 

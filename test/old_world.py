@@ -12,7 +12,7 @@ from client import ask, connect, with_server
 LOGIN = "login ann 03065fd32de96d74a7578c24faadf9f7"
 
 
-async def retract_and_tow():
+async def reverse_and_tow():
     ann = await connect(0)
     await ask(ann, LOGIN, "Welcome back")
     await ask(ann, "report chapel closed", "Thank you")
@@ -36,7 +36,23 @@ async def wait_for_first_reward():
     assert "village-pub has flooded." in notice, notice
 
 
+async def retract_old_report():
+    ann = await connect(0)
+    await ask(ann, LOGIN, "Welcome back")
+    await ask(ann, "retract chapel", "VOICE: Withdrawn. I have chapel-pub as open.")
+    await ask(ann, "why chapel", "There is a road between the Chapel and the Pub")
+    lines = [(await ask(ann, "", "")).strip() for _ in range(3)]
+    assert lines == [
+        "+55  bo reported it open 0 min ago (trust 55: 1 borne out, 0 contradicted)",
+        "-50  cy reported it closed 0 min ago (trust 50: 0 borne out, 0 contradicted)",
+        "0  my survey of 1961 shows nothing there",
+    ], lines
+    await ask(ann, "tow", "Your evidence on chapel-pub was contradicted. My trust in you is 40.")
+
+
 with zipfile.ZipFile(os.path.join(os.path.dirname(__file__), "old_world.zip")) as archive:
     archive.extractall()
-with_server(["--minute", "1h"], retract_and_tow)
+    archive.extractall("again")
+with_server(["--minute", "1h"], reverse_and_tow)
 with_server(["--minute", "2s"], wait_for_first_reward)
+with_server(["--minute", "1h", "--data", "again/data"], retract_old_report)
