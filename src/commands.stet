@@ -146,6 +146,8 @@ spec fn explains(action: Action, name: Text, before: State, after: Voice) -> Boo
   match action {
     :report(to, is_open) => atlas.leg_between(place, to) is some(leg)
       and lessons.explain([:report(name, leg.stretch, is_open)], before.voice, after, before.now)
+    :retract(to) => atlas.leg_between(place, to) is some(leg)
+      and lessons.explain([:retraction(name, leg.stretch)], before.voice, after, before.now)
     :tow => towing.next_in_line(before.motorists, place) is some(motorist)
       and lessons.explain(
         lessons.of_rescue(motorist, before.splashes, before.now),
@@ -158,7 +160,7 @@ spec fn explains(action: Action, name: Text, before: State, after: Voice) -> Boo
 }
 
 pub fn perform(edit state: State, name: Str, action: Action, seed: Int) -> Text {
-  // The voice only hears what the player reports, or the complaint of a motorist whom they tow.
+  // The voice only hears the player's report or retraction, or a towed motorist's complaint.
   claim if succeeds { explains(action, name, old state, state.voice) }
 
   // It touches nobody else's van or cash, and only a tow or the truck moves the player's own.

@@ -253,6 +253,23 @@ pub fn report(edit state: State, name: Str, to: Place, is_open: Bool) -> Text {
 }
 
 pub fn retract(edit state: State, name: Str, to: Place) -> Text {
+  // Whether it's accepted, what it does and what the voice answers are all fixed without the water.
+  claim succeeds
+    == ((old state).drivers.row(name) is some(driver)
+      and driver.activity is not :busy(_, _)
+      and atlas.leg_between(driver.place, to) is some(leg)
+      and (old state.voice).dossier(leg.stretch).can_retract(name, state.now))
+  claim if succeeds { state.has_one_retraction_since(old state) }
+  claim if succeeds {
+    (old state).drivers.row(name) is some(driver)
+      and atlas.leg_between(driver.place, to) is some(leg)
+      and lessons.explain([:retraction(name, leg.stretch)], old state.voice, state.voice, state.now)
+      and result == speech.acknowledge_retraction(state.voice, leg.stretch, state.now)
+  }
+
+  // It's free, and takes no time.
+  claim identical(state, State { ..old state, voice: state.voice })
+
   stretch = way_out(free_driver(state, name).place, to).stretch
   if not state.voice.retract(name, stretch, state.now) {
     fail refuse("You have no report on {stretch.label()} to retract.")

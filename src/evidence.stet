@@ -128,6 +128,10 @@ pub fn Dossier.file(edit self, witness: Witness, finding: Finding, at: Minute) {
   @reports[witness] = Report { finding, at, checked_at }
 }
 
+pub spec fn Dossier.can_retract(self, name: Text, now: Minute) -> Bool {
+  @story_of(:driver(name)) is some((:said_open | :said_closed, at)) and now < at + 360
+}
+
 // Returns false if the driver has no report here to retract. A retracted one stays on file until
 // it would have faded, or its driver could escape a complaint, or be checked twice in an hour.
 pub fn Dossier.retract(edit self, name: Str, now: Minute) -> Bool {

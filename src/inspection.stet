@@ -53,9 +53,10 @@ pub proof fn Inspection.does_no_harm(self, name: Text, stretch: Stretch) {
     }
   }
 
-  // A lie earns me nothing, and nor does what I showed before the road changed.
+  // A lie earns me nothing, and nor does what I've retracted, or showed before the road changed.
   claim if @payment(name, stretch) > 0 {
     @voice.dossier(stretch).story_of(:driver(name)) is some((finding, at))
+      and finding is not :retracted
       and finding.is_open == @terrain.is_dry(stretch)
       and @terrain.surface(stretch) == @earlier.surface(stretch)
       and at >= @rewards[stretch]

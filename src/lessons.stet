@@ -9,6 +9,7 @@ import ./voice { Voice }
 
 pub type Lesson =
   | report(name: Text, stretch: Stretch, is_open: Bool)
+  | retraction(name: Text, stretch: Stretch)
   | journey(traveler: Witness, stretch: Stretch, got_through: Bool)
   | complaint(stretch: Stretch, splash: Minute, vouchers: Set<Text>)
   | fading
@@ -36,6 +37,9 @@ spec fn revised(
   match lesson {
     :report(name, there, is_open) if there == stretch and witness == :driver(name) => {
       Report { finding: if is_open { :said_open } else { :said_closed }, at: now, checked_at }
+    }
+    :retraction(name, there) if there == stretch and witness == :driver(name) => {
+      Report { ..try held, finding: :retracted }
     }
     :journey(traveler, there, got_through) if there == stretch and witness == traveler => {
       Report { finding: if got_through { :got_through } else { :sank }, at: now, checked_at }

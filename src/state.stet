@@ -41,11 +41,13 @@ pub State is saved_state.Stored {
 
     // These are proved of every change, including any that's added later, and cost nothing to run.
     if not tx.skips_proof {
-      // The voice learns only from a report, a finished journey, a complaint or fading.
+      // The voice learns only from a report, a retraction, a finished journey, a complaint or
+      // fading.
       proved require after.now == before.now or after.is_a_minute_after(before)
       proved require after.now != before.now
         or identical(after.voice, before.voice)
         or after.has_one_report_since(before)
+        or after.has_one_retraction_since(before)
         or after.has_one_complaint_since(before)
 
       // A splash is noted in its own minute, and nothing that's shown later alters whom it blames.
@@ -108,6 +110,17 @@ pub proof fn State.heard_one_report(
     and (stretch.a == driver.place or stretch.b == driver.place)
   require lessons.explain([:report(name, stretch, is_open)], before.voice, @voice, @now)
   claim @has_one_report_since(before)
+}
+
+// Whether a driver who stood at one end of a stretch has retracted their report on it.
+pub spec fn State.has_one_retraction_since(self, before: State) -> Bool {
+  any name: Text, stretch: Stretch {
+    before.drivers.row(name) is some(driver)
+      and driver.activity is not :busy(_, _)
+      and (stretch.a == driver.place or stretch.b == driver.place)
+      and before.voice.dossier(stretch).can_retract(name, @now)
+      and lessons.explain([:retraction(name, stretch)], before.voice, @voice, @now)
+  }
 }
 
 pub spec fn State.has_one_complaint_since(self, before: State) -> Bool {

@@ -81,6 +81,42 @@ pub fn Voice.hear(edit self, witness: Witness, stretch: Stretch, is_open: Bool, 
 
 // Withdraws a driver's report. Returns false if they have none there to retract.
 pub fn Voice.retract(edit self, name: Str, stretch: Stretch, now: Minute) -> Bool {
+  spec was = (old self).dossier(stretch)
+  claim result == was.can_retract(name, now)
+  claim result or identical(self, old self)
+
+  // It changes nobody's record, and no other evidence.
+  claim identical(@records, old @records)
+  claim every other: Stretch {
+    other == stretch or identical(@dossier(other), (old self).dossier(other))
+  }
+
+  claim every other: Witness {
+    other == :driver(name) or @dossier(stretch).reports.get(other) == was.reports.get(other)
+  }
+
+  // From now on, it's as if the driver had said nothing there.
+  claim if result {
+    every later: Minute {
+      @balance(stretch, later) == (old self).balance_without(:driver(name), stretch, later)
+        and not @dossier(stretch).was_vouching(name, later)
+        and every traveler: Witness, got_through: Bool {
+          @dossier(stretch).verdict_on(:driver(name), :journey(traveler, got_through), later)
+            is none
+        }
+    }
+  }
+
+  // But it's no way out of the blame for a splash, and no way to an early check.
+  claim every vouchers: Set<Text>, later: Minute {
+    if vouchers.has(name) {
+      @dossier(stretch).verdict_on(:driver(name), :complaint(vouchers), later)
+        == was.verdict_on(:driver(name), :complaint(vouchers), later)
+    }
+  }
+
+  claim @dossier(stretch).last_check_of(:driver(name)) == was.last_check_of(:driver(name))
+
   var dossier = @dossier(stretch)
   if not dossier.retract(name, now) { return false }
   @dossiers.put(stretch.name, dossier)
