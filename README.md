@@ -14,6 +14,8 @@ The world is saved in the folder `data`, or the one given by `--data`. A minute 
 If you run a server, know its limits:
 - A person with two names is two witnesses. The limit on sign-ups from each address only slows that down.
 - A name stays taken even if its key is lost, and there's room for 10,000.
+- Spare names can dilute a reward to nothing, since each share is rounded down. At a trust of 50, 51 sharers get $0 each.
+- A lie told just before a road changes can bring about a reward, which its teller can then collect.
 - The clock slows with thousands of busy drivers. With 2,000, it runs at about two thirds of its speed.
 
 ## Playing
@@ -40,8 +42,13 @@ The voice believes in a road when the evidence for it outweighs the evidence aga
 - Your trust starts at 50. Of your last ten reports that someone else's journey or complaint checked, each that was borne out adds 5, and each that was contradicted takes 15. It never falls below 5.
 - The motorists are one witness, with a trust of 30. The survey weighs 15 for each road on it, and never fades.
 
+`retract PLACE` withdraws your report on the stretch between here and there. It's free and takes no time, but as for `report`, you have to be at one end and not busy.
+- The report then has no weight, `why` doesn't list it, no journey checks it, and it earns no share of a reward. You may report there again at once.
+- Whatever it replaced doesn't come back. Verdicts and money that you've already had stay.
+- You can't retract a journey, a sinking, or a report that's six hours old.
+
 A motorist complains 20 minutes after the splash, or at the tow if that's sooner, and the sinking is dated from the splash.
-- If your latest evidence on that stretch said open at the splash, and was under an hour old, you're contradicted. Taking it back changes the map at once, but doesn't save you.
+- If your latest evidence on that stretch said open at the splash, and was under an hour old, you're contradicted. Retracting it or reporting the opposite changes the map at once, but doesn't save you.
 - Otherwise, you're borne out if your latest evidence at the complaint says closed, and is under an hour old.
 - Nobody else is checked, and nobody is checked twice within an hour on one stretch.
 
@@ -54,8 +61,8 @@ When a road floods or reopens and the voice has it wrong, the county posts a rew
 ## What's proved
 **The voice doesn't peek.**
 - It believes in a road just when the survey and the witnesses' weights add up to more than 0. The weights, trust and records are exactly as above.
-- In every change that the server saves, the voice learns nothing, or one driver's report, or one stranded motorist's complaint, or else a minute passes. In that minute it learns of just the journeys that end and the complaints that fall due, and on the hour it forgets. Which those are doesn't depend on the water.
-- `report` is accepted from any driver who isn't busy and names a neighboring place, and the voice hears just what they said. No other action tells it anything, except a tow that brings a complaint forward.
+- In every change that the server saves, the voice learns nothing, or one driver's report or retraction, or one stranded motorist's complaint, or else a minute passes. In that minute it learns of just the journeys that end and the complaints that fall due, and on the hour it forgets. Which those are doesn't depend on the water.
+- `report` is accepted from any driver who isn't busy and names a neighboring place, and the voice hears just what they said. No other action tells it anything, except `retract`, and a tow that brings a complaint forward.
 - Forgetting drops just the reports that are six hours old, and changes no belief.
 
 The water does decide which journeys can begin, as it should. `drive` and `ford` take the stretch from the driver's place to the one that they name, and `continue` and a plain `ford` take the one that the van stopped at. A van only drives it if it's dry, and only sinks or fords if it isn't. A driver who isn't busy can always `drive` to a neighboring place, or `go` to any other. That `ford` is accepted when it should be is only tested.
@@ -68,13 +75,22 @@ That's proved of all the vans that arrive in a minute, and of each motorist's st
 
 **A witness counts once.**
 - The sum has one term for each witness. A report or a journey replaces what that witness showed before, and leaves their own record and all other stretches alone.
-- A report touches nobody else's evidence. A journey checks, once each, just the other drivers who reported there within the hour and haven't been checked there within the hour.
+- A report touches nobody else's evidence. A journey checks, once each, just the other drivers who reported there within the hour, haven't retracted that, and haven't been checked there within the hour.
 - A report never gains weight with age, or loses it for a better record. Being borne out never lowers trust, and being contradicted never raises it.
 - `why` is given the stretch that was asked about, with each report on it at its true weight. Turning that into text is only tested.
 
+**A retraction takes away just your own report.**
+- `retract` is accepted just when the driver isn't busy, names a neighboring place, and has a report there that's under six hours old. It changes nothing but the voice.
+- The sum on that stretch is then what it would be without that driver's term. Every record, everyone else's evidence, and the driver's own on other stretches stay as they were.
+- No journey checks a retracted report, no later splash is blamed on it, and it earns no share of a reward.
+- It doesn't change a complaint's verdict on a driver who was vouching at the splash, or the time of their last check.
+- Whether it's accepted, what it does and the voice's answer don't depend on the water.
+
+The wording of that answer is only tested, as are the refusals, and that `why` leaves the report out.
+
 **A sinking is blamed on those who sent the motorist in.**
 - Each minute that's saved ends with a note of every splash that's still to be complained of. A new note names just the drivers whose evidence on file says open, and is from the hour before that splash. No change alters it before the complaint.
-- The complaint contradicts each of them who has evidence on file there, whatever it says by then, unless they've been checked there within the hour. It checks the others just as above. Nobody on the note gains trust by it, and nobody else loses any.
+- The complaint contradicts each of them who has evidence on file there, whatever it says by then and even if it's retracted, unless they've been checked there within the hour. It checks the others just as above. Nobody on the note gains trust by it, and nobody else loses any.
 - The sinking is dated from the splash. It replaces the motorists' evidence unless that's from one who set off, or went in, later.
 - The voice learns nothing from a splash until the complaint.
 
@@ -102,7 +118,7 @@ The proofs take the store's word for how its tables behave. Nearly all are about
 
 The compiler also refuses any call to the terrain or the notes of splashes from the voice's modules, lets only the code for connections test a key, and keeps that code from calling an action except by the proved way (package.stet). That cash is never negative is checked at run time.
 
-The rest is only tested. That includes reading a typed line, the other replies, that a key is never saved, logged or shown to anyone else, the limits on sign-ups and wrong keys, and races between players. So is recovery: a sign-up, a report, a tow, a truck, a delivery and a reward are each tried with a crash, a power loss or a bad disk at each step, and the blame for a splash with a restart. Whole games' verdicts and rewards are compared with a slow model, in src/ledger.tests. test/crowd.py runs the built server with 1,000 drivers, and slow/full_valley.sh with 10,000. test/rush_hour.py has 10,000 arrive in one minute, test/mass_blame.py has them all vouch for a flooded road, test/mass_reward.py has them share one reward, and test/flood.py floods it with strangers.
+The rest is only tested. That includes reading a typed line, the other replies, that a key is never saved, logged or shown to anyone else, the limits on sign-ups and wrong keys, and races between players. So is recovery: a sign-up, a report, a retraction, a tow, a truck, a delivery and a reward are each tried with a crash, a power loss or a bad disk at each step, and the blame for a splash with a restart. Whole games' verdicts, retractions and rewards are compared with a slow model, in src/ledger.tests. test/crowd.py runs the built server with 1,000 drivers, and slow/full_valley.sh with 10,000. test/rush_hour.py has 10,000 arrive in one minute, test/mass_blame.py has them all vouch for a flooded road, test/mass_reward.py has them share one reward, and test/flood.py floods it with strangers.
 
 ## Where things are
 | In src/ | |
