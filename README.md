@@ -39,7 +39,7 @@ Start with `job` and then `go`. `look` shows the truth about where you are, `map
 
 The voice believes in a road when the evidence for it outweighs the evidence against.
 - Each witness's latest report or journey on that stretch weighs as much as their trust, and fades to nothing over six hours of the game.
-- Your trust starts at 50. Of your last ten reports that someone else's journey or complaint checked, each that was borne out adds 5, and each that was contradicted takes 15. It never falls below 5.
+- Your trust starts at 50. Someone else's journey or complaint can check your report, or your own journey. Of your last ten checks, each that bore you out adds 5, and each that contradicted you takes 15. It never falls below 5.
 - The motorists are one witness, with a trust of 30. The survey weighs 15 for each road on it, and never fades.
 
 `retract PLACE` withdraws your report on the stretch between here and there. It's free and takes no time, but as for `report`, you have to be at one end and not busy.
@@ -59,25 +59,27 @@ When a road floods or reopens and the voice has it wrong, the county posts a rew
 - It's withdrawn if nobody qualifies, or if the road changes again first. There's none for open water, for a road that never floods, or for undoing a lie told after the settlement.
 
 ## What's proved
+Where a rule says when a command is accepted, or what it answers, that's proved of the code for that command. Reading the typed line, passing it to that code and passing the answer back are only tested.
+
 **The voice doesn't peek.**
 - It believes in a road just when the survey and the witnesses' weights add up to more than 0. The weights, trust and records are exactly as above.
-- In every change that the server saves, the voice learns nothing, or one driver's report or retraction, or one stranded motorist's complaint, or else a minute passes. In that minute it learns of just the journeys that end and the complaints that fall due, and on the hour it forgets. Which those are doesn't depend on the water.
+- As a minute passes, the voice learns of just the journeys that end and the complaints that fall due, wherever the water is by then. Any other change that the server saves tells it one thing at most: a report, a retraction or a stranded motorist's complaint.
 - `report` is accepted from any driver who isn't busy and names a neighboring place, and the voice hears just what they said. No other action tells it anything, except `retract`, and a tow that brings a complaint forward.
-- Forgetting drops just the reports that are six hours old, and changes no belief.
+- On the hour, it forgets just the evidence that's six hours old, which changes no belief.
 
-The water does decide which journeys can begin, as it should. `drive` and `ford` take the stretch from the driver's place to the one that they name, and `continue` and a plain `ford` take the one that the van stopped at. A van only drives it if it's dry, and only sinks or fords if it isn't. A driver who isn't busy can always `drive` to a neighboring place, or `go` to any other. That `ford` is accepted when it should be is only tested.
+The water does decide which journeys can begin, as it should. `drive` and `ford` take the stretch from the driver's place to the one that they name, and `continue` and a plain `ford` take the one that the van stopped at. A van only drives it if it's dry as the van sets off, and only sinks or fords if it isn't. If a driver isn't busy, `drive` is accepted for any neighboring place and `go` for any other place, though the van may meet water, or the voice may know no way. That `ford` is accepted when it should be is only tested.
 
 **Its route is a shortest one.**
 - `route` prints a shortest route over the roads that the evidence favors, and only says that there's none when there's none. The search always ends.
 - On `go`, on each arrival under guidance, and whenever a motorist sets off, the leg that's taken is the first of the voice's own route at that moment. It's driven if it's dry. Otherwise a van stops, and a motorist goes in.
 
-That's proved of all the vans that arrive in a minute, and of each motorist's step. That a minute runs and saves every motorist's step is tested, against another planner.
+That's proved of all the vans that arrive in a minute, and of each motorist who moves. That every motorist is moved when they're due, and the move saved, is only tested, against another planner.
 
 **A witness counts once.**
 - The sum has one term for each witness. A report or a journey replaces what that witness showed before, and leaves their own record and all other stretches alone.
-- A report touches nobody else's evidence. A journey checks, once each, just the other drivers who reported there within the hour, haven't retracted that, and haven't been checked there within the hour.
+- A report touches nobody else's evidence. A journey checks each other driver once if their latest report or journey there is under an hour old, unless they've retracted it or been checked there within the hour. It checks nobody else.
 - A report never gains weight with age, or loses it for a better record. Being borne out never lowers trust, and being contradicted never raises it.
-- `why` is given the stretch that was asked about, with each report on it at its true weight. Turning that into text is only tested.
+- `why` answers for the stretch that was asked about, and the voice's list of the evidence on a stretch has each witness once, at their true weight. That `why` prints that list faithfully is only tested.
 
 **A retraction takes away just your own report.**
 - `retract` is accepted just when the driver isn't busy, names a neighboring place, and has a report there that's under six hours old. It changes nothing but the voice.
@@ -86,10 +88,10 @@ That's proved of all the vans that arrive in a minute, and of each motorist's st
 - It doesn't change a complaint's verdict on a driver who was vouching at the splash, or the time of their last check.
 - Whether it's accepted, what it does and the voice's answer don't depend on the water.
 
-The wording of that answer is only tested, as are the refusals, and that `why` leaves the report out.
+That the answer gives the voice's belief correctly is only tested, as is the wording of the refusals, and that `why` leaves the report out.
 
 **A sinking is blamed on those who sent the motorist in.**
-- Each minute that's saved ends with a note of every splash that's still to be complained of. A new note names just the drivers whose evidence on file says open, and is from the hour before that splash. No change alters it before the complaint.
+- In the minute of a splash, the server saves a note of who is to blame: just the drivers whose latest evidence there says open, and is from the hour before. Nothing alters the note before the complaint.
 - The complaint contradicts each of them who has evidence on file there, whatever it says by then and even if it's retracted, unless they've been checked there within the hour. It checks the others just as above. Nobody on the note gains trust by it, and nobody else loses any.
 - The sinking is dated from the splash. It replaces the motorists' evidence unless that's from one who set off, or went in, later.
 - The voice learns nothing from a splash until the complaint.
@@ -114,11 +116,13 @@ What players are told about rewards, by the radio, `rewards`, `look` and the not
 - A connection only runs an action under a name that it has just signed up for, or for which it gave a key with the right hash. A name's hash is never replaced or dropped.
 - A sign-up saves nothing until a key has been sent, and if it succeeds, the key that was saved is the one that was sent. The network can still lose it on the way.
 
+That a key is hard to guess isn't proved. It's 16 random bytes.
+
 The proofs take the store's word for how its tables behave. Nearly all are about calls that return, so they don't rule out a panic, which would abandon that change.
 
 The compiler also refuses any call to the terrain or the notes of splashes from the voice's modules, lets only the code for connections test a key, and keeps that code from calling an action except by the proved way (package.stet). That cash is never negative is checked at run time.
 
-The rest is only tested. That includes reading a typed line, the other replies, that a key is never saved, logged or shown to anyone else, the limits on sign-ups and wrong keys, and races between players. So is recovery: a sign-up, a report, a retraction, a tow, a truck, a delivery and a reward are each tried with a crash, a power loss or a bad disk at each step, and the blame for a splash with a restart. Whole games' verdicts, retractions and rewards are compared with a slow model, in src/ledger.tests. test/crowd.py runs the built server with 1,000 drivers, and slow/full_valley.sh with 10,000. test/rush_hour.py has 10,000 arrive in one minute, test/mass_blame.py has them all vouch for a flooded road, test/mass_reward.py has them share one reward, and test/flood.py floods it with strangers.
+The rest is only tested. That includes the other replies, that a key is never saved, logged or shown to anyone else, the limits on sign-ups and wrong keys, and races between players. So is recovery: a sign-up, a report, a retraction, a tow, a truck, a delivery and a reward are each tried with a crash, a power loss or a bad disk at each step, and the blame for a splash with a restart. Whole games' verdicts, retractions and rewards are compared with a slow model, in src/ledger.tests. test/crowd.py runs the built server with 1,000 drivers, and slow/full_valley.sh with 10,000. test/rush_hour.py has 10,000 arrive in one minute, test/mass_blame.py has them all vouch for a flooded road, test/mass_reward.py has them share one reward, and test/flood.py floods it with strangers.
 
 ## Where things are
 | In src/ | |
