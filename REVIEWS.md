@@ -20,3 +20,20 @@ Each of these follows the rules as written, and was seen in a new world, where v
 5. **A restart resets the limit on sign-ups.** One address was given 20 names, was refused more, and was given another 20 straight after a restart. NOTES.md says 20 an hour. It only matters if the server restarts often, but each name is a witness and none expires.
 
 The owner has already accepted that spare names dilute a reward. It's as README.md says: 51 sharers got $0 each.
+
+## 2027-01-07, at 0cc2ea2
+**No bug found.** This looked where the review above didn't, and its five questions still stand.
+
+### Tried, on the built server
+- The answers that are only tested, against each other and the rules, in about 8,500 looks at one random game. The radio's news added up to what `why` and `rewards` said, and `look`, `stranded`, the splashes on `map` and the length of each route agreed. So did the answers to about 900 `ford`s (some by a poor or cut-off driver), 650 reports, 650 `retract`s and 33 `job`s.
+- Twelve worlds from the three earlier saved formats, each killed in mid-game with motorists in the lake. Each opened with the same `look`, `why`, `stranded` and `scores`, and played on.
+- The hour of silence, with the radio on and off. The connection closed after 3,600 s, counted from the last command. An hour at 10 ms a minute left the server at about 6 MB of memory, and its data under 6 MB.
+- The data folder moved, removed, or replaced by a copy while in use, and writes that fail and later work again. Each change was refused with "nothing happened", and none was confirmed and then lost.
+- A line typed a byte at a time between items of news, a line cut off by a hang-up, a player who never reads, the right key after 1,500 wrong ones, sign-ups from IPv4-mapped addresses, a port in use, odd values of `--data`, and signals.
+- 2,000 and 10,000 drivers, connected at once and running deliveries. With 2,000, the clock kept nine tenths of its speed.
+
+### For the owner to decide
+1. **Old news can fill a small server, and stop the world.** Each name keeps its last 50 private notices for good, though news from before a login is never shown. With `STET_MEMORY=48M` (as in test/flood.py), drivers signed up, ran a few deliveries and left, 130 at a time. At about 6,700 names, with 330,000 notices on file, sign-ups were refused with "The server can't save right now", and the clock stopped. It was still stopped ten minutes later, with one player connected, whose reports were still accepted and who wasn't told. A restart set it going, and nothing was lost. NOTES.md allows the world to stand still while it can't be saved, and the log does say why, but README.md promises room for 10,000 names. Should it say how much memory that takes, or should old notices go?
+2. **A tow at the water's edge loses the driver's place in the journey.** At the Island, with the voice believing in the flooded Valley Road, type `go tower` and then `tow`. Once the winch is free, `ford` answers "Ford to where?" and `continue` answers "You aren't at the water's edge.", though the van hasn't moved. `ford orchard` works, but ends the guidance without a word, so the van stays at the Orchard while any tip runs out. The water's edge is just where a driver finds motorists to tow. Should the van still be at the edge afterward?
+3. **A full valley that's all playing is much slower than README.md's figure for 2,000.** With about 9,900 connected, the clock made 26 minutes in 200 s, and a report waited 5 to 14 s for its answer. `look` stayed quick, and no command failed. The players ran on the server's own four cores.
+4. **The limit on open files also caps connections.** NOTES.md gives only one for each 320 KB of memory. With 24 GB, the valley was full at 9,936 connections when allowed 20,000 files, and at about 450 when allowed 1,024. Should NOTES.md say so?
