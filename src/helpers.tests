@@ -50,6 +50,11 @@ pub fn play(edit state: State, name: Str, line: Str) -> Text {
   reply
 }
 
+pub fn play_at(edit state: State, minute: Int, name: Str, line: Str) -> Text {
+  pass_until(edit state, minute)
+  play(edit state, name, line)
+}
+
 fn run(edit state: State, name: Str, line: Str) -> Text {
   match commands.parse(line.words().map(word => copy word)) {
     :query(query) => commands.answer(state, name, query)

@@ -424,6 +424,26 @@ test "when taking a lie back, a tow and another report race, just the liar is bl
   })
 }
 
+test "a van that was on the road before a warning doesn't check it, even after a restart" {
+  with_server(() => {
+    login = sign_up("ann")
+    _ = sign_up("bo")
+    wait(14s)
+    expect send("bo", "look\ndrive pub").contains("08:14 at the Village.")
+    wait(1s)
+    expect send("ann", "look").contains("There's a reward for `report pub closed`.")
+    _ = send("ann", "report pub closed")
+    wait(2s)
+    scenarios.kill()
+    start([])
+    expect send("again", login).contains("08:17 at the Village.")
+    wait(4s)
+    why = send("again", "why pub")
+    expect why.contains("bo drove it 1 min ago")
+    expect why.contains("ann reported it closed 6 min ago (trust 50: 0 borne out, 0 contradicted)")
+  })
+}
+
 test "the server starts on a full disk, and shows the world as it was" {
   with_server(() => {
     login = sign_up("ann")

@@ -2,7 +2,9 @@
 import random
 import ./atlas { Place, Stretch }
 import ./clock
-import ./helpers { crowded_world, news_for, pass, pass_until, play, players, take_turns, world_at }
+import ./helpers {
+  crowded_world, news_for, pass, pass_until, play, play_at, players, take_turns, world_at,
+}
 import ./state { State }
 import ./terrain { Level, Terrain }
 import ./voice { Testimony }
@@ -23,11 +25,6 @@ fn at_minute_100() -> State {
   var state = world_at(:village, 35)
   pass_until(edit state, 100)
   state
-}
-
-fn play_at(edit state: State, minute: Int, name: Str, line: Str) -> Text {
-  pass_until(edit state, minute)
-  play(edit state, name, line)
 }
 
 test "a retraction undoes any number of reports, for free, and the driver may report again" {
