@@ -51,10 +51,26 @@ fn Ledger.check(edit self, name: Str, stretch: Stretch, was_right: Bool, now: In
   }
 }
 
+// The minutes of this driver's warnings on a stretch, in order.
+fn Ledger.warnings(self, name: Str, stretch: Stretch) -> List<Int> {
+  var minutes = List<Int>()
+  for entry in @entries {
+    if entry.witness != :driver(name) or entry.stretch != stretch { continue }
+    if entry.kind is :report and not entry.is_open and minutes.all(at => entry.at - at >= 60) {
+      minutes.push(entry.at)
+    }
+  }
+
+  minutes
+}
+
 fn Ledger.journey(edit self, journey: Entry) {
   for name in players {
     word = latest(@entries, :driver(name), journey.stretch) else continue
-    if word.witness != journey.witness and journey.at - word.at < 60 {
+    is_spared = journey.is_open
+      and not word.is_open
+      and @warnings(name, journey.stretch).any(at => journey.at - at < journey.stretch.km)
+    if word.witness != journey.witness and journey.at - word.at < 60 and not is_spared {
       @check(name, journey.stretch, word.is_open == journey.is_open, journey.at)
     }
   }

@@ -1,8 +1,11 @@
 // Which journeys check a driver's "closed". Unless a test says otherwise, it's about village-pub,
 // which is 6 km long, and under water from 40%.
 import random
+import ./atlas { Leg, Stretch }
 import ./clock
-import ./helpers { add_motorist, news_for, pass_until, play, play_at, world_at }
+import ./drivers { Task }
+import ./helpers { add_motorist, news_for, pass, pass_until, play, play_at, world_at }
+import ./motorists { Motorist }
 import ./state { State }
 import ./terrain { Terrain }
 
@@ -46,4 +49,69 @@ test "a true report of a flood gets no verdict from a van that was already on th
   send_motorist_at(edit state, 130)
   pass_until(edit state, 150)
   expect trust(state, "ann") == 55 and trust(state, "bo") == 35
+}
+
+// ## Any stretch, and any story
+
+// Whether ann would lose trust if a van, or else a motorist, got to the end of this leg in a
+// minute.
+fn would_be_contradicted(state: State, leg: Leg, by_van: Bool) -> Bool {
+  var trial = copy state
+  if by_van {
+    _ = trial.drivers.update("bo", driver => {
+      driver.activity = :busy(Task.driving(leg), state.now + 1)
+    })
+  } else {
+    trial.motorists.push(Motorist {
+      name: "Mr Test",
+      place: leg.from(),
+      destination: leg.to(),
+      progress: :driving(leg, state.now + 1),
+    })
+  }
+
+  pass(edit trial, 1)
+  trust(trial, "ann") < trust(state, "ann")
+}
+
+// Has ann repeat, reverse or retract her report, or do nothing. Returns whether it then says
+// closed.
+fn change_story(edit state: State, stretch: Stretch, edit rng: random.Rng) -> Bool {
+  to = stretch.b.name
+  lines: List<Text> = ["report {to} closed", "report {to} open", "retract {to}", "look"]
+  for _ in 0..rng.below(3) { _ = play(edit state, "ann", lines[rng.below(lines.size)]) }
+  play(edit state, "ann", "why {to}").contains("ann reported it closed")
+}
+
+test "a van or a motorist that set off before my warning never contradicts it" (
+  leg: Leg,
+  by_van: Bool,
+  seed: Int,
+) {
+  stretch = leg.stretch
+  var state = world_at(stretch.a, 0), rng = random.new(seed)
+  for _ in 0..rng.below(5) { _ = change_story(edit state, stretch, edit rng) }
+  _ = play_at(edit state, 60 + rng.below(400), "ann", "report {stretch.b.name} closed")
+
+  warned = state.now
+  var says_closed = true
+  while state.now + 1 - stretch.km < warned {
+    expect not (says_closed and would_be_contradicted(state, leg, by_van))
+    pass(edit state, 1)
+    says_closed = change_story(edit state, stretch, edit rng)
+  }
+}
+
+test "whatever I repeat, reverse or retract, I'm only spared for one journey's time in an hour" (
+  leg: Leg,
+  by_van: Bool,
+  seed: Int,
+) {
+  var state = world_at(leg.stretch.a, 0), rng = random.new(seed), spared = List<Int>()
+  for _ in 0..130 {
+    says_closed = change_story(edit state, leg.stretch, edit rng)
+    if says_closed and not would_be_contradicted(state, leg, by_van) { spared.push(state.now + 1) }
+    expect spared.count(minute => state.now + 1 - minute < 60) < leg.stretch.km
+    pass(edit state, 1)
+  }
 }
