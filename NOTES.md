@@ -17,6 +17,7 @@ None.
 11. The county tells the voice nothing. Given the same reports and journeys, its beliefs, routes and trust are the same as with no rewards.
 12. A retraction takes away just my own report's weight on that stretch. Everyone else's evidence, and mine elsewhere, stays as it was.
 13. Neither a retraction's answer nor its effect on the voice depends on where the water really is.
+14. A van or a motorist that set off in an earlier minute than my warning never contradicts it. Whatever I repeat, reverse or retract, I get one warning an hour on each stretch at most.
 
 ## Other rules
 - A witness is a name with a key. The survey is evidence. The motorists are one witness.
@@ -27,6 +28,7 @@ None.
 - A driver can retract their latest evidence on a stretch just if it's a report, and is under six hours old. They then have none there: nothing weighs, is listed by `why`, is checked by a journey or shares a reward, and what the report replaced doesn't come back, even if that was a journey.
 - A report that's retracted before a splash isn't blamed for it, and one that's retracted before a complaint isn't borne out by it. One that's retracted in the minute of the splash or later is still blamed, by rule 7.
 - A journey by another witness, a player's own sinking included, is dated from its end. It checks only a driver's latest evidence, within an hour of it.
+- A warning spares whichever report of closed is its driver's latest when the journey ends, even if they've reversed or retracted in between. It doesn't spare a report of open, and a sinking still bears it out. A world from before warnings has none.
 - A driver is checked at most once an hour on each stretch, counted from one verdict to the next, whatever they retract in between. The voice can't tell a lie from a road that has since flooded.
 - A van covers a kilometer a minute, and the truck half that. A vehicle that sets off on a dry road gets through, even if the road floods meanwhile.
 - In each minute, all the vans arrive before any is guided onward, then the motorists move, and then the county looks at each road. What players type comes after that. So a van's journey that ends in the minute of a splash came before it, and a report in that minute came after.

@@ -16,6 +16,7 @@ If you run a server, know its limits:
 - A name stays taken even if its key is lost, and there's room for 10,000.
 - Spare names can dilute a reward to nothing, since each share is rounded down. At a trust of 50, 51 sharers get $0 each.
 - A lie told just before a road changes can bring about a reward, which its teller can then collect.
+- The voice can't tell a true warning from a false one, so a false warning is spared too.
 - The clock slows with thousands of busy drivers. With 2,000, it runs at about two thirds of its speed.
 
 ## Playing
@@ -40,6 +41,7 @@ Start with `job` and then `go`. `look` shows the truth about where you are, `map
 The voice believes in a road when the evidence for it outweighs the evidence against.
 - Each witness's latest report or journey on that stretch weighs as much as their trust, and fades to nothing over six hours of the game.
 - Your trust starts at 50. Someone else's journey or complaint can check your report, or your own journey. Of your last ten checks, each that bore you out adds 5, and each that contradicted you takes 15. It never falls below 5.
+- Your report that a stretch is closed is a *warning*, unless your last warning there was under 60 minutes ago, whatever you've shown or retracted since. On a stretch of K km, a journey that gets through less than K minutes after your warning doesn't check your "closed", or use up your hourly check, since the road may have flooded behind it. The truck is treated like a van.
 - The motorists are one witness, with a trust of 30. The survey weighs 15 for each road on it, and never fades.
 
 `retract PLACE` withdraws your report on the stretch between here and there. It's free and takes no time, but as for `report`, you have to be at one end and not busy.
@@ -77,7 +79,7 @@ That's proved of all the vans that arrive in a minute, and of each motorist who 
 
 **A witness counts once.**
 - The sum has one term for each witness. A report or a journey replaces what that witness showed before, and leaves their own record and all other stretches alone.
-- A report touches nobody else's evidence. A journey checks each other driver once if their latest report or journey there is under an hour old, unless they've retracted it or been checked there within the hour. It checks nobody else.
+- A report touches nobody else's evidence. A journey checks each other driver once if their latest report or journey there is under an hour old, unless they've retracted it, been checked there within the hour, or are spared by a warning. It checks nobody else.
 - A report never gains weight with age, or loses it for a better record. Being borne out never lowers trust, and being contradicted never raises it.
 - `why` answers for the stretch that was asked about, and the voice's list of the evidence on a stretch has each witness once, at their true weight. That `why` prints that list faithfully is only tested.
 

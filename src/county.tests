@@ -29,8 +29,8 @@ fn join(edit state: State, name: Str) {
 // Gives a driver this many checks, each on a road of its own, and none of them village-pub.
 fn add_checks(edit state: State, name: Str, count: Size, was_right: Bool) {
   for stretch in Stretch.all.filter(stretch => stretch != :village_pub).first_items(count) {
-    state.voice.hear(:driver(name), stretch, was_right, state.now)
-    _ = state.voice.observe(:motorists, stretch, true, state.now)
+    state.voice.hear(:driver(name), stretch, true, state.now)
+    _ = state.voice.observe(:motorists, stretch, was_right, state.now)
   }
 }
 

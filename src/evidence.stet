@@ -11,6 +11,9 @@ pub const report_lifetime = 360
 // A report is only checked against journeys made this soon after it, since roads do change.
 pub const checking_period = 60
 
+// A report of closed is a warning, unless the driver's last warning there is more recent than this.
+const minutes_between_warnings = 60
+
 // The motorists all go where they're sent, so they aren't independent, and count as one witness.
 pub type Witness = driver(Text) | motorists
 
@@ -24,7 +27,8 @@ pub table Finding | is_open: Bool? | is_journey: Bool {
   retracted       | none           | false
 }
 
-pub data Report { finding: Finding, at: Minute, checked_at: Minute? }
+// The times of the witness's last check and last warning outlast the report that they were about.
+pub data Report { finding: Finding, at: Minute, checked_at: Minute?, warned_at: Minute? = none }
 
 // ## Records
 
@@ -116,16 +120,34 @@ pub spec fn Dossier.last_check_of(self, witness: Witness) -> Minute? {
   (try @reports.get(witness)).checked_at
 }
 
+pub spec fn Dossier.last_warning_of(self, witness: Witness) -> Minute? {
+  (try @reports.get(witness)).warned_at
+}
+
+// When a driver's last warning was, once they've reported the stretch closed at `now`.
+pub spec fn latest_warning(earlier: Minute?, now: Minute) -> Minute {
+  if earlier is some(at) and now < at + 60 { at } else { now }
+}
+
 pub fn Dossier.file(edit self, witness: Witness, finding: Finding, at: Minute) {
   claim @reports.get(witness) is some(report) and report.finding == finding and report.at == at
   claim @last_check_of(witness) == (old self).last_check_of(witness)
+  claim if finding is :said_closed {
+    @last_warning_of(witness) == latest_warning((old self).last_warning_of(witness), at)
+  } else {
+    @last_warning_of(witness) == (old self).last_warning_of(witness)
+  }
+
   claim every other: Witness {
     other == witness or @reports.get(other) == (old @reports).get(other)
   }
 
-  // The time of the last check is kept, or repeating a report would get it checked again.
-  checked_at = if @reports.get(witness) is some(earlier) { earlier.checked_at } else { none }
-  @reports[witness] = Report { finding, at, checked_at }
+  // Both times are kept, or repeating a report would get it checked again, or spared again.
+  checked_at = @reports.get(witness)?.checked_at
+  var warned_at = @reports.get(witness)?.warned_at
+  has_just_warned = warned_at is some(last) and at - last < minutes_between_warnings
+  if finding is :said_closed and not has_just_warned { warned_at = at }
+  @reports[witness] = Report { finding, at, checked_at, warned_at }
 }
 
 pub spec fn Dossier.can_retract(self, name: Text, now: Minute) -> Bool {
@@ -133,7 +155,8 @@ pub spec fn Dossier.can_retract(self, name: Text, now: Minute) -> Bool {
 }
 
 // Returns false if the driver has no report here to retract. A retracted one stays on file until
-// it would have faded, or its driver could escape a complaint, or be checked twice in an hour.
+// it would have faded, or its driver could escape a complaint, or have two checks or two warnings
+// in an hour.
 pub fn Dossier.retract(edit self, name: Str, now: Minute) -> Bool {
   edit report = @reports.get(:driver(name)) else return false
   if report.finding is not :said_open | :said_closed { return false }
@@ -190,15 +213,24 @@ pub fn Dossier.vouchers(self, splash: Minute) -> Set<Text> {
 }
 
 // What the drivers' reports are checked against.
-pub type Outcome = journey(traveler: Witness, got_through: Bool) | complaint(vouchers: Set<Text>)
+pub type Outcome =
+  | journey(traveler: Witness, got_through: Bool, km: Km)
+  | complaint(vouchers: Set<Text>)
+
+// Whether this says closed, and a van that gets through now had set off before the warning. The
+// road may have flooded behind it.
+fn Report.is_spared(self, km: Km, now: Minute) -> Bool {
+  @finding is :said_closed and @warned_at is some(at) and now - at < km
+}
 
 // Whether the outcome bears out this driver's report, or none if it doesn't check them.
 fn Report.judge(self, name: Str, outcome: Outcome, now: Minute) -> Bool? {
   if @checked_at is some(at) and now - at < checking_period { return none }
   is_recent = now - @at < checking_period
   match outcome {
-    :journey(:driver(traveler), _) if traveler == name => none
-    :journey(_, got_through) if is_recent => (try @finding.is_open) == got_through
+    :journey(:driver(traveler), _, _) if traveler == name => none
+    :journey(_, true, km) if @is_spared(km, now) => none
+    :journey(_, got_through, _) if is_recent => (try @finding.is_open) == got_through
     :complaint(vouchers) if vouchers.has(name) => false
     :complaint(_) if is_recent and @finding.is_open == false => true
     else => none
@@ -211,8 +243,12 @@ pub spec fn Report.verdict(self, witness: Witness, outcome: Outcome, now: Minute
   :driver(name) = witness else return none
   if @checked_at is some(at) and now < at + 60 { return none }
   match outcome {
-    :journey(traveler, got_through) => {
+    :journey(traveler, got_through, km) => {
       if witness == traveler or @finding is :retracted or now >= @at + 60 { return none }
+      if got_through and @finding is :said_closed and @warned_at is some(at) and now < at + km {
+        return none
+      }
+
       @finding.is_open == got_through
     }
     :complaint(vouchers) => {
@@ -241,8 +277,11 @@ pub spec fn Dossier.gives_verdicts(
 
 // Returns each driver whom the outcome checks, and whether they were borne out.
 pub fn Dossier.check_against(edit self, outcome: Outcome, now: Minute) -> List<(Text, Bool)> {
-  // Checking adds no report, and alters nobody's story or its date.
+  // Checking adds no report, and alters nobody's story, its date or their last warning.
   claim every witness: Witness { @story_of(witness) == (old self).story_of(witness) }
+  claim every witness: Witness {
+    @last_warning_of(witness) == (old self).last_warning_of(witness)
+  }
 
   // Each driver who is due a check gets one, and nobody else does.
   claim (old self).gives_verdicts(result, outcome, now)

@@ -2,7 +2,7 @@
 // terrain, and none of it runs in the game.
 import ./atlas { Stretch }
 import ./drivers { Driver, Task }
-import ./evidence { Minute, Outcome, Report, Witness }
+import ./evidence { Finding, Minute, Outcome, Report, Witness }
 import ./motorists { Motorist }
 import ./splashes { Splashes }
 import ./voice { Voice }
@@ -33,23 +33,29 @@ spec fn revised(
   lesson: Lesson,
   now: Minute,
 ) -> Report? {
-  checked_at = if held is some(report) { report.checked_at } else { none }
+  (checked_at, warned_at) = (held?.checked_at, held?.warned_at)
   match lesson {
     :report(name, there, is_open) if there == stretch and witness == :driver(name) => {
-      Report { finding: if is_open { :said_open } else { :said_closed }, at: now, checked_at }
+      if is_open {
+        return Report { finding: :said_open, at: now, checked_at, warned_at }
+      }
+
+      warning = evidence.latest_warning(warned_at, now)
+      Report { finding: :said_closed, at: now, checked_at, warned_at: warning }
     }
     :retraction(name, there) if there == stretch and witness == :driver(name) => {
       Report { ..try held, finding: :retracted }
     }
     :journey(traveler, there, got_through) if there == stretch and witness == traveler => {
-      Report { finding: if got_through { :got_through } else { :sank }, at: now, checked_at }
+      finding: Finding = if got_through { :got_through } else { :sank }
+      Report { finding, at: now, checked_at, warned_at }
     }
     :journey(traveler, there, got_through) if there == stretch => {
-      checked(held, witness, :journey(traveler, got_through), now)
+      checked(held, witness, :journey(traveler, got_through, stretch.km), now)
     }
     :complaint(there, splash, _) if there == stretch and witness is :motorists => {
       if held is some(report) and report.began_after(splash, stretch.km) { return report }
-      Report { finding: :sank, at: splash, checked_at }
+      Report { finding: :sank, at: splash, checked_at, warned_at }
     }
     :complaint(there, _, vouchers) if there == stretch => {
       checked(held, witness, :complaint(vouchers), now)
@@ -81,7 +87,8 @@ spec fn record_after(lessons: [Lesson], voice: Voice, name: Text, now: Minute) -
   earlier = lessons[..lessons.size - 1]
   checks = record_after(earlier, voice, name, now)
   (stretch, outcome) = match last {
-    :journey(traveler, there, got_through) => (there, Outcome.journey(traveler, got_through))
+    :journey(traveler, there, got_through) =>
+      (there, Outcome.journey(traveler, got_through, there.km))
     :complaint(there, _, vouchers) => (there, Outcome.complaint(vouchers))
     else => return checks
   }

@@ -98,8 +98,8 @@ test "a report can be retracted at the water's edge, but a sinking can't" {
 test "a journey doesn't check a retracted report, but a verdict that came first stays" {
   (minute, trust) = each((103, 50), (107, 35))
   var state = at_minute_100()
+  _ = play(edit state, "ann", "report pub closed")
   _ = play(edit state, "bo", "drive pub")
-  _ = play_at(edit state, 101, "ann", "report pub closed")
   expect play_at(edit state, minute, "ann", "retract pub") == now_open
   pass_until(edit state, 110)
   expect state.voice.record("ann").trust() == trust

@@ -101,8 +101,8 @@ pub fn Voice.retract(edit self, name: Str, stretch: Stretch, now: Minute) -> Boo
       @balance(stretch, later) == (old self).balance_without(:driver(name), stretch, later)
         and not @dossier(stretch).was_vouching(name, later)
         and every traveler: Witness, got_through: Bool {
-          @dossier(stretch).verdict_on(:driver(name), :journey(traveler, got_through), later)
-            is none
+          journey = Outcome.journey(traveler, got_through, stretch.km)
+          @dossier(stretch).verdict_on(:driver(name), journey, later) is none
         }
     }
   }
@@ -177,13 +177,14 @@ pub fn Voice.observe(
   }
 
   // It makes the checks that are due, and returns just those.
-  claim @has_checked(old self, stretch, :journey(traveler, got_through), now)
-  claim (old self).dossier(stretch).gives_verdicts(result, :journey(traveler, got_through), now)
+  claim @has_checked(old self, stretch, :journey(traveler, got_through, stretch.km), now)
+  claim (old self).dossier(stretch)
+    .gives_verdicts(result, :journey(traveler, got_through, stretch.km), now)
 
   // A dossier can hold a report from every driver, so it's edited in place.
   if not @dossiers.has(stretch.name) { @dossiers.put(stretch.name, Dossier.new()) }
   edit dossier = @dossiers.get_to_edit(stretch.name) else panic("it was just added")
-  verdicts = dossier.check_against(:journey(traveler, got_through), now)
+  verdicts = dossier.check_against(:journey(traveler, got_through, stretch.km), now)
   dossier.file(traveler, if got_through { :got_through } else { :sank }, now)
   prove @dossiers.differs_only_at(old @dossiers, stretch.name)
 
