@@ -1,6 +1,7 @@
 // Which journeys check a driver's "closed". Unless a test says otherwise, it's about village-pub,
 // which is 6 km long, and under water from 40%.
 import random
+import ./accounts { Name }
 import ./atlas { Leg, Stretch }
 import ./clock
 import ./drivers { Task }
@@ -49,6 +50,68 @@ test "a true report of a flood gets no verdict from a van that was already on th
   send_motorist_at(edit state, 130)
   pass_until(edit state, 150)
   expect trust(state, "ann") == 55 and trust(state, "bo") == 35
+}
+
+test "a warning is checked by a journey that set off in its minute, but not by an earlier one" {
+  var state = world_at(:village, 35)
+  send_motorist_at(edit state, 99)
+  _ = play_at(edit state, 100, "ann", "report pub closed")
+  _ = play(edit state, "bo", "drive pub")
+  pass_until(edit state, 105)
+  expect state.motorists[0].place == :pub and news_for(state, "ann") == []
+  pass_until(edit state, 106)
+  expect trust(state, "ann") == 35
+}
+
+test "saying it again isn't a new warning, even after a retraction or a report of open" {
+  between = each("look", "retract pub", "report pub open")
+  var state = world_at(:village, 35)
+  _ = play_at(edit state, 100, "ann", "report pub closed")
+  _ = play_at(edit state, 101, "bo", "drive pub")
+  _ = play_at(edit state, 104, "ann", between)
+  _ = play(edit state, "ann", "report pub closed")
+  pass_until(edit state, 107)
+  expect trust(state, "ann") == 35
+}
+
+test "a journey of my own in between doesn't earn me a new warning" {
+  var state = world_at(:village, 35)
+  _ = play_at(edit state, 100, "ann", "report pub closed")
+  _ = play(edit state, "ann", "drive pub")
+  _ = play_at(edit state, 105, "bo", "drive pub")
+  _ = play_at(edit state, 106, "ann", "report village closed")
+  pass_until(edit state, 111)
+  expect trust(state, "ann") == 35
+}
+
+test "the next warning comes an hour after the last, and only spares a report of closed" {
+  (last, reverses, expected) = each((160, false, 50), (159, false, 35), (160, true, 55))
+  var state = world_at(:village, 35)
+  for minute in [100, 130] { _ = play_at(edit state, minute, "ann", "report pub closed") }
+  _ = play_at(edit state, 159, "bo", "drive pub")
+  _ = play_at(edit state, last, "ann", "report pub closed")
+  if reverses { _ = play_at(edit state, 161, "ann", "report pub open") }
+  pass_until(edit state, 165)
+  expect state.driver("bo").place == :pub and trust(state, "ann") == expected
+}
+
+test "the truck is treated like a van, though it takes twice as long" {
+  var state = world_at(:pub, 35)
+  state.sign_up(Name.of("cy") else panic("a bad name"), "key")
+  _ = state.drivers.update("cy", driver => { driver.place = :pub })
+  _ = play_at(edit state, 100, "bo", "ford chapel")
+  _ = play_at(edit state, 105, "ann", "report chapel closed")
+  _ = play_at(edit state, 106, "cy", "report chapel closed")
+  pass_until(edit state, 110)
+  expect trust(state, "ann") == 35 and news_for(state, "cy") == []
+}
+
+test "a sinking bears out a warning at once" {
+  var state = world_at(:village, 45)
+  for line in ["drive pub", "continue"] { _ = play_at(edit state, 100, "bo", line) }
+  _ = play_at(edit state, 111, "ann", "report pub closed")
+  pass_until(edit state, 112)
+  expect trust(state, "ann") == 55
 }
 
 // ## Any stretch, and any story
