@@ -510,6 +510,24 @@ test "whatever fails, a tow's fee and its rescue are saved together, and kept on
   })
 }
 
+test "a tow at the water's edge keeps the van's journey, even across a restart" {
+  with_slow_server(() => {
+    login = sign_up("ann")
+    approach("ann", "island")
+    wait(slow_minute)
+    expect send("ann", "go tower").contains("You brake at the water's edge.")
+    while not try_to_tow("ann").contains("You hook up") { wait(slow_minute) }
+    wait(slow_minute * 4)
+    scenarios.kill()
+    start([])
+    expect send("again", login).contains("working the winch, with 4 min to go.")
+    wait(slow_minute * 4)
+    expect send("again", "ford").contains("for $15, and churn off toward the Orchard (6 min).")
+    wait(slow_minute * 10)
+    expect send("again", "look").contains(" at the Tower.") and cash_of("ann", "again") == 40
+  })
+}
+
 test "whatever fails, the truck is paid for just if it crosses, and it does once confirmed" {
   with_slow_server(() => {
     login = sign_up("ann")

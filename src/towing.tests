@@ -1,4 +1,4 @@
-import ./helpers { add_motorist, news_for, pass, play, world_at }
+import ./helpers { add_motorist, news_for, pass, pass_until, play, play_at, world_at }
 
 // Ann and Bo are at `place`, and a motorist has just gone into the water from the Village.
 fn after_a_splash(place: Place) -> State {
@@ -42,4 +42,38 @@ test "a motorist complains once, however soon or late the tow comes" {
   report = state.voice.dossier(:village_pub).reports[:motorists]
   expect report.finding == :sank and report.at == 1
   expect state.voice.dossier(:village_pub).reports[:driver("bo")].checked_at == 1 + min(minutes, 20)
+}
+
+// ## At the water's edge
+
+const churning_off =
+  "You hire the amphibious truck for $15, and churn off toward the Orchard (6 min)."
+
+// It's minute 100. Ann is at the Island, and two motorists have just gone in on Valley Road.
+fn beside_valley_road() -> State {
+  var state = world_at(:island, 35)
+  pass_until(edit state, 99)
+  for _ in 0..2 { add_motorist(edit state, :orchard_quarry, :island) }
+  pass(edit state, 1)
+  state
+}
+
+// Ann has stopped at that road's edge on her way to the Tower, and has begun a tow.
+fn towing_at_the_edge() -> State {
+  var state = beside_valley_road()
+  expect play(edit state, "ann", "go tower").contains("You brake at the water's edge.")
+  expect play(edit state, "ann", "tow").starts_with("You hook up")
+  state
+}
+
+test "after a tow, the van waits at the same edge, and is guided on once it has forded" {
+  (line, minute) = (each("ford", "ford orchard"), each(108, 115))
+  var state = towing_at_the_edge()
+  pass_until(edit state, minute)
+  expect news_for(state, "ann") == ["The winch is free again."]
+  expect play(edit state, "ann", line) == churning_off
+  pass(edit state, 6)
+  expect state.driver("ann").place == :orchard
+  pass(edit state, 4)
+  expect state.driver("ann").place == :tower and state.driver("ann").cash == 40
 }
