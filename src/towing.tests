@@ -1,4 +1,8 @@
-import ./helpers { add_motorist, news_for, pass, pass_until, play, play_at, world_at }
+import random
+import ./helpers {
+  add_motorist, crowded_world, likely_line, news_for, pass, pass_until, play, world_at,
+}
+import ./terrain { Level }
 
 // Ann and Bo are at `place`, and a motorist has just gone into the water from the Village.
 fn after_a_splash(place: Place) -> State {
@@ -76,4 +80,40 @@ test "after a tow, the van waits at the same edge, and is guided on once it has 
   expect state.driver("ann").place == :orchard
   pass(edit state, 4)
   expect state.driver("ann").place == :tower and state.driver("ann").cash == 40
+}
+
+// Plays on from here twice. In one game ann tows, and in the other she's handed the fee and waits.
+fn compare_with_waiting(state: State, edit rng: random.Rng) {
+  place = state.driver("ann").place
+  var towed = copy state, waited = copy state
+  if not play(edit towed, "ann", "tow").starts_with("You hook up") { return }
+  at = state.motorists.find_where(one => is_within_reach(one, place)) else panic("she towed one")
+  traffic.rescue(edit waited, at, place)
+  _ = waited.drivers.update("ann", driver => { driver.cash += 25 })
+
+  for minute in 0..12 {
+    // While the winch is working, the only action that's accepted is `stop`.
+    line = likely_line(waited.driver("ann").place, edit rng)
+    if minute >= 8 or line == "stop" {
+      expect play(edit towed, "ann", line) == play(edit waited, "ann", line)
+    }
+
+    pass(edit towed, 1)
+    pass(edit waited, 1)
+    if minute >= 7 { expect towed.driver("ann") == waited.driver("ann") }
+  }
+}
+
+test "in any game, every command after a tow works as if I had waited instead" (
+  start: Place,
+  level: Level,
+  seed: Int,
+) {
+  var state = crowded_world(start, level), rng = random.new(seed)
+  for _ in 0..60 {
+    line = likely_line(state.driver("ann").place, edit rng)
+    if line != "tow" { _ = play(edit state, "ann", line) }
+    if rng.below(3) == 0 { compare_with_waiting(state, edit rng) }
+    pass(edit state, 1)
+  }
 }
