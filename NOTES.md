@@ -18,6 +18,7 @@ None.
 12. A retraction takes away just my own report's weight on that stretch. Everyone else's evidence, and mine elsewhere, stays as it was.
 13. Neither a retraction's answer nor its effect on the voice depends on where the water really is.
 14. A van or a motorist that set off in an earlier minute than my warning never contradicts it. Whatever I repeat, reverse or retract, I get one warning an hour on each stretch at most.
+15. A tow leaves my van's place and its journey as they were.
 
 ## Other rules
 - A witness is a name with a key. The survey is evidence. The motorists are one witness.
@@ -35,6 +36,7 @@ None.
 - A van stops at the water, and the voice learns nothing from that. A player who continues loses 12 minutes, and the voice learns that they sank.
 - While a van is under way, `route`, `why` and `map` take it to be where it last set off from.
 - At the water's edge, `ford` and `continue` take the stretch that the van stopped at, even if the voice has since changed its mind. `go` asks it again.
+- After a tow, a van that was at the water's edge waits at the same edge, and every command works as if its driver had waited instead. A tow that's under way in a world from before this rule ends with the van parked.
 - The truck costs $15 a crossing. Where there's no dry way out, it costs no more than the driver has.
 - A stranded motorist tells the voice after 20 minutes, or when towed if that's sooner. After an hour the county recovers them, and nobody is paid.
 - A complaint replaces the motorists' evidence on that stretch, unless that came from a motorist who set off along it, or went in, after this splash. The drivers are checked either way.

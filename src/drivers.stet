@@ -4,7 +4,12 @@ import ./evidence { Minute }
 import ./parcels { Parcel }
 
 // Something that takes time, during which the driver can't start anything else.
-pub type Task = driving(Leg) | fording(Leg) | sinking(Leg) | towing
+pub type Task =
+  | driving(Leg)
+  | fording(Leg)
+  | sinking(Leg)
+  | towing
+  | towing_at_edge(Leg)  // from where this leg goes into the water, where the van then waits
 
 pub type Activity =
   | parked
@@ -73,6 +78,6 @@ pub fn Task.description(self) -> Text {
     :driving(leg) => "driving to {leg.to().title}"
     :fording(leg) => "afloat, bound for {leg.to().title}"
     :sinking(_) => "sitting on the roof of your van"
-    :towing => "working the winch"
+    :towing | :towing_at_edge(_) => "working the winch"
   }
 }

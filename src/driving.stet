@@ -350,11 +350,11 @@ pub fn advance(edit state: State) {
   guide_onward(edit state, due)
 }
 
-// Whether the driver is parked where this task leaves them, and still bound for the same place.
+// Whether the driver is waiting where this task leaves them, and still bound for the same place.
 spec fn has_ended(task: Task, before: Driver?, after: Driver?) -> Bool {
   before is some(was)
     and after is some(driver)
-    and driver.activity is :parked
+    and driver.activity == (if task is :towing_at_edge(leg) { :at_edge(leg) } else { :parked })
     and driver.destination == was.destination
     and driver.place == if task is :driving(leg) | :fording(leg) { leg.to() } else { was.place }
 }
@@ -375,7 +375,11 @@ spec fn is_sent_on(before: Driver?, state: State, name: Text) -> Bool {
 
 fn guide_onward(edit state: State, ended: [(Text, Task)]) {
   proved require ended.all_distinct(one => one.0)
-  proved require every (name, _) in ended { state.drivers.row(name)?.activity is some(:parked) }
+  proved require every (name, task) in ended {
+    state.drivers.row(name) is some(driver)
+      and (task is :towing_at_edge(_) or driver.activity is :parked)
+  }
+
   claim identical(state, State { ..old state, news: state.news, drivers: state.drivers })
   claim every (name, task) in ended { is_guided(task, (old state.drivers).row(name), state, name) }
   claim every name: Text {
@@ -474,7 +478,7 @@ fn finish(edit state: State, name: Str, task: Task) {
   claim has_ended(task, (old state).drivers.row(name), state.drivers.row(name))
 
   var driver = state.driver(name)
-  driver.activity = :parked
+  driver.activity = if task is :towing_at_edge(leg) { :at_edge(leg) } else { :parked }
   match task {
     // The voice can't tell a crossing from a drive.
     :driving(leg) | :fording(leg) => {
@@ -490,7 +494,7 @@ fn finish(edit state: State, name: Str, task: Task) {
       state.news.tell(name, "The county wrecker winches you back to {driver.place.title}.")
       state.record_journey(:driver(name), leg.stretch, false)
     }
-    :towing => state.news.tell(name, "The winch is free again.")
+    :towing | :towing_at_edge(_) => state.news.tell(name, "The winch is free again.")
   }
 
   state.drivers.put(name, driver)

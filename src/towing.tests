@@ -1,6 +1,6 @@
 import random
 import ./helpers {
-  add_motorist, crowded_world, likely_line, news_for, pass, pass_until, play, world_at,
+  add_motorist, crowded_world, likely_line, news_for, pass, pass_until, play, play_at, world_at,
 }
 import ./terrain { Level }
 
@@ -80,6 +80,34 @@ test "after a tow, the van waits at the same edge, and is guided on once it has 
   expect state.driver("ann").place == :orchard
   pass(edit state, 4)
   expect state.driver("ann").place == :tower and state.driver("ann").cash == 40
+}
+
+test "after a second tow, the van is still at the edge" {
+  var state = towing_at_the_edge()
+  expect play_at(edit state, 108, "ann", "tow").starts_with("You hook up")
+  expect play_at(edit state, 115, "ann", "ford") == "You're working the winch, with 1 min to go."
+  expect play_at(edit state, 116, "ann", "ford") == churning_off
+}
+
+test "after a tow at the edge, a driver can continue into the lake" {
+  var state = towing_at_the_edge()
+  expect play_at(edit state, 108, "ann", "continue")
+    == "You continue into the lake. The van floats for a surprisingly long moment (12 min)."
+}
+
+test "stop during a tow ends the guidance, but the van is still at the edge" {
+  var state = towing_at_the_edge()
+  _ = play_at(edit state, 104, "ann", "stop")
+  expect play_at(edit state, 108, "ann", "ford") == churning_off
+  pass_until(edit state, 130)
+  expect state.driver("ann").place == :orchard
+}
+
+test "a tow doesn't bring a parked van to the edge" {
+  var state = beside_valley_road()
+  expect play(edit state, "ann", "tow").starts_with("You hook up")
+  expect play_at(edit state, 108, "ann", "ford") == "Ford to where?"
+  expect play(edit state, "ann", "continue") == "You aren't at the water's edge."
 }
 
 // Plays on from here twice. In one game ann tows, and in the other she's handed the fee and waits.
