@@ -27,7 +27,7 @@ async def ask(connection, line, wanted):
 
 
 # Starts the built server with these options, runs the coroutine `scene`, and stops the server.
-def with_server(options, scene):
+def with_server(options, scene, max_seconds=300):
     try:
         socket.create_server(("127.1.0.1", 0)).close()
     except OSError:
@@ -39,7 +39,7 @@ def with_server(options, scene):
     server = subprocess.Popen(command, stdout=subprocess.PIPE)
     try:
         assert server.stdout.readline(), "the server didn't start"
-        result = asyncio.run(asyncio.wait_for(scene(), 300))
+        result = asyncio.run(asyncio.wait_for(scene(), max_seconds))
         server.terminate()
         assert server.wait(30) == 0, "the server didn't stop cleanly"
         return result
