@@ -19,6 +19,7 @@ None.
 13. Neither a retraction's answer nor its effect on the voice depends on where the water really is.
 14. A van or a motorist that set off in an earlier minute than my warning never contradicts it. Whatever I repeat, reverse or retract, I get one warning an hour on each stretch at most.
 15. A tow leaves my van's place and its journey as they were.
+16. News for drivers who have left doesn't pile up.
 
 ## Other rules
 - A witness is a name with a key. The survey is evidence. The motorists are one witness.
@@ -47,7 +48,7 @@ None.
 - A share is the driver's trust after that minute's verdicts, divided by the number who share, and rounded down. It's paid after that minute's parcel, and changes no record. A driver whose share comes to $0 still counts as sharing, but isn't told.
 - The radio announces each posting and each ending of a reward, after that minute's news of what the voice believes.
 - `rewards` lists those on offer, oldest first, even for a busy driver. `look` names the reward on each way out, so it names none while the driver is busy.
-- The radio announces the first motorist in the water on a stretch, and then every fourth. A client that falls more than 50 items behind misses the oldest, and news from before a login isn't shown.
+- The radio announces the first motorist in the water on a stretch, and then every fourth. A client that falls more than 50 items behind misses the oldest. An item is dropped once it's six hours old by the game's clock, or when the server stops. News from before a login isn't shown.
 - The world runs whenever the server does, and a van finishes its journey after its player leaves. The world stands still while it can't be saved.
 - A name is 2 to 16 ASCII letters or digits, in either case. A lost key can't be recovered. Two connections under one name share one van.
 - The key is shown before the sign-up is saved, and "Welcome" confirms it. If the key comes but the welcome doesn't, either the key works or the name isn't the player's. The right key works however many wrong ones have come from its address.

@@ -41,6 +41,7 @@ pub fn tick(edit state: State, edit rng: Rng) {
   claim state.splashes.follow_from(old state.splashes, state.voice, state.now)
 
   state.now += 1
+  state.news.forget_old(state.now)
   spec of_drivers = lessons.of_drivers(state.drivers.entries(), state.now)
   spec of_crowd = lessons.of_motorists(state.motorists, state.splashes, state.now)
   earlier = copy state.terrain
@@ -77,7 +78,7 @@ pub fn tick(edit state: State, edit rng: Rng) {
 fn announce_changes_of_mind(edit state: State, roads: [Stretch]) {
   for stretch in Stretch.all {
     if roads.has(stretch) != state.announced_roads.has(stretch) {
-      state.news.broadcast(speech.change_of_mind(stretch, roads.has(stretch)))
+      state.news.broadcast(speech.change_of_mind(stretch, roads.has(stretch)), state.now)
     }
   }
 

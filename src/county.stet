@@ -88,7 +88,8 @@ fn post(edit state: State, stretch: Stretch) {
   state.rewards[stretch] = state.now
   change = latest_change(state, stretch)
   state.news.broadcast(
-    "COUNTY: {stretch.label()} has {change}. There's a reward for convincing the voice."
+    "COUNTY: {stretch.label()} has {change}. There's a reward for convincing the voice.",
+    state.now,
   )
 }
 
@@ -99,7 +100,7 @@ fn announce_ending(edit state: State, stretch: Stretch, due: [Share]) {
     else => "is shared by {due.size} drivers"
   }
 
-  state.news.broadcast("COUNTY: The reward for {stretch.label()} {fate}.")
+  state.news.broadcast("COUNTY: The reward for {stretch.label()} {fate}.", state.now)
 }
 
 fn pay(edit state: State, stretch: Stretch, due: [Share]) {
@@ -120,6 +121,7 @@ fn pay(edit state: State, stretch: Stretch, due: [Share]) {
     state.news.tell(
       share.name,
       "COUNTY: You're paid ${share.dollars} for {stretch.label()}, and have ${driver.cash}.",
+      state.now,
     )
     state.drivers.put(share.name, driver)
   }

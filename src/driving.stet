@@ -400,7 +400,7 @@ fn guide_onward(edit state: State, ended: [(Text, Task)]) {
     var driver = state.driver(name)
     if task is :driving(_) | :fording(_) and driver.destination is some(to) {
       said = obey_voice(state, roads, edit driver, to)
-      state.news.tell(name, said)
+      state.news.tell(name, said, state.now)
       state.drivers.put(name, driver)
     }
   }
@@ -483,18 +483,22 @@ fn finish(edit state: State, name: Str, task: Task) {
     // The voice can't tell a crossing from a drive.
     :driving(leg) | :fording(leg) => {
       driver.place = leg.to()
-      state.news.tell(name, "You reach {driver.place.title}.")
+      state.news.tell(name, "You reach {driver.place.title}.", state.now)
       if driver.deliver(state.now) is some(paid) {
-        state.news.tell(name, "Delivered! You're paid ${paid}, and have ${driver.cash}.")
+        state.news.tell(name, "Delivered! You're paid ${paid}, and have ${driver.cash}.", state.now)
       }
 
       state.record_journey(:driver(name), leg.stretch, true)
     }
     :sinking(leg) => {
-      state.news.tell(name, "The county wrecker winches you back to {driver.place.title}.")
+      state.news.tell(
+        name,
+        "The county wrecker winches you back to {driver.place.title}.",
+        state.now,
+      )
       state.record_journey(:driver(name), leg.stretch, false)
     }
-    :towing | :towing_at_edge(_) => state.news.tell(name, "The winch is free again.")
+    :towing | :towing_at_edge(_) => state.news.tell(name, "The winch is free again.", state.now)
   }
 
   state.drivers.put(name, driver)

@@ -39,6 +39,6 @@ test "in any game, the news on file is just each audience's last 50 items of the
       on_file += min(items.size, 50)
     }
 
-    expect state.news.items.size() == on_file
+    expect state.news.notices.size() == on_file
   }
 }

@@ -220,6 +220,7 @@ fn State.tell_verdicts(edit self, stretch: Stretch, verdicts: [(Text, Bool)]) {
     @news.tell(
       name,
       "VOICE: Your evidence on {stretch.label()} {verdict}. My trust in you is {trust}.",
+      @now,
     )
   }
 }

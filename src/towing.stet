@@ -54,7 +54,10 @@ pub fn tow(edit state: State, name: Str) -> Text {
   task: Task = if driver.activity is :at_edge(leg) { :towing_at_edge(leg) } else { :towing }
   driver.activity = :busy(task, state.now + minutes_towing)
   state.drivers.put(name, driver)
-  state.news.broadcast("{name} is towing {rescued} out of the lake at {driver.place.title}.")
+  state.news.broadcast(
+    "{name} is towing {rescued} out of the lake at {driver.place.title}.",
+    state.now,
+  )
   "You hook up {rescued}, who hands you a damp ${fee} ({minutes_towing} min)."
 }
 

@@ -123,7 +123,7 @@ fn obey_voice(edit state: State, edit motorist: Motorist, edit rng: Rng) {
 
     // Announcing every splash would drown out what the players are typing.
     if already_in % 4 == 0 {
-      state.news.broadcast(splash(motorist.name, leg, already_in, edit rng))
+      state.news.broadcast(splash(motorist.name, leg, already_in, edit rng), state.now)
     }
   }
 }
