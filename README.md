@@ -80,6 +80,7 @@ That's proved of all the vans that arrive in a minute, and of each motorist who 
 **A witness counts once.**
 - The sum has one term for each witness. A report or a journey replaces what that witness showed before, and leaves their own record and all other stretches alone.
 - A report touches nobody else's evidence. A journey checks each other driver once if their latest report or journey there is under an hour old, unless they've retracted it, been checked there within the hour, or are spared by a warning. It checks nobody else.
+- A warning is recorded just as above, and nothing that its driver shows or retracts within the hour replaces or erases it. A van or a motorist that set off in an earlier minute never contradicts their "closed", and for one that set off any later, the warning makes no difference.
 - A report never gains weight with age, or loses it for a better record. Being borne out never lowers trust, and being contradicted never raises it.
 - `why` answers for the stretch that was asked about, and the voice's list of the evidence on a stretch has each witness once, at their true weight. That `why` prints that list faithfully is only tested.
 

@@ -259,6 +259,21 @@ pub spec fn Report.verdict(self, witness: Witness, outcome: Outcome, now: Minute
   }
 }
 
+// A van or a motorist that arrives now set off `km` minutes ago. If that was before my warning, it
+// never contradicts my "closed". Otherwise the warning makes no difference.
+pub proof fn Report.is_judged_fairly(self, name: Text, traveler: Witness, km: Km, now: Minute) {
+  require @finding is :said_closed
+  claim every got_through: Bool {
+    journey = Outcome.journey(traveler, got_through, km)
+    verdict = @verdict(:driver(name), journey, now)
+    if @warned_at is some(at) and now - km < at {
+      verdict != false
+    } else {
+      verdict == Report { ..self, warned_at: none }.verdict(:driver(name), journey, now)
+    }
+  }
+}
+
 pub spec fn Dossier.verdict_on(self, witness: Witness, outcome: Outcome, now: Minute) -> Bool? {
   (try @reports.get(witness)).verdict(witness, outcome, now)
 }

@@ -65,6 +65,21 @@ spec fn revised(
   }
 }
 
+// Whatever I repeat, reverse or retract, my last warning is remembered for an hour, so I can't have
+// another in that time. A warning is never newer than the report that holds it.
+pub proof fn one_warning_an_hour(
+  held: Report,
+  name: Text,
+  stretch: Stretch,
+  lesson: Lesson,
+  now: Minute,
+) {
+  require held.warned_at is some(at) and at <= held.at <= now < at + 60
+  claim revised(held, :driver(name), stretch, lesson, now) is some(report)
+    and report.warned_at == held.warned_at
+    and held.at <= report.at <= now
+}
+
 spec fn report_after(
   lessons: [Lesson],
   voice: Voice,

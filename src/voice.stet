@@ -124,7 +124,8 @@ pub fn Voice.retract(edit self, name: Str, stretch: Stretch, now: Minute) -> Boo
 }
 
 // Whether each driver who was due a check has had just one, and every other record is as it was.
-// The time of each check is noted, so nothing else here can check them for an hour.
+// The time of each check is noted, so nothing else here can check them for an hour. Everyone's last
+// warning stays as it was.
 spec fn Voice.has_checked(
   self,
   before: Voice,
@@ -145,6 +146,9 @@ spec fn Voice.has_checked(
       } else {
         @dossier(stretch).last_check_of(witness) == now
       }
+    }
+    and every witness: Witness {
+      @dossier(stretch).last_warning_of(witness) == before.dossier(stretch).last_warning_of(witness)
     }
 }
 
