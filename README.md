@@ -107,6 +107,12 @@ That the server makes those notes for an older release's world as it starts is o
 - A tow is accepted just when the driver isn't busy and has a motorist within reach. It pays $25 to that driver alone, and leaves one motorist fewer in the lake.
 - The truck costs $15, or all that a poorer driver has if there's no dry way out. No action touches another driver's van or cash.
 
+**A tow leaves your van where it was.**
+- In every change that the server saves, a van that's towing keeps its place, its parcel and its destination, except that `stop` ends the guidance.
+- When the tow ends, the van is waiting at the same edge if it was at one, and is otherwise parked.
+
+That a tow takes eight minutes is only tested, as is that every command then answers as if you had waited.
+
 **The county pays once, for the truth.**
 - In every change that the server saves, rewards are posted and ended just as above, and each driver gets exactly their shares, on top of any parcel.
 - A payment uses up its reward in the same change, and only another flooding or reopening posts a new one. One reward's shares add up to $100 at most.

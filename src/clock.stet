@@ -32,6 +32,10 @@ pub fn tick(edit state: State, edit rng: Rng) {
     drivers.is_settled((old state.drivers).row(name), state.drivers.row(name), state.now, rewards)
   }
 
+  claim every name: Text {
+    drivers.is_left_in_place((old state.drivers).row(name), state.drivers.row(name), false)
+  }
+
   claim every stretch: Stretch {
     state.rewards.get(stretch)
       == state.inspection(old state.rewards, old state.terrain).reward_left(stretch)

@@ -2,6 +2,7 @@
 import random
 import ./atlas { Place }
 import ./county
+import ./drivers
 import ./driving
 import ./lessons
 import ./refusal { refuse }
@@ -179,6 +180,15 @@ pub fn perform(edit state: State, name: Str, action: Action, seed: Int) -> Text 
         :ford(_) => max(was.cash - 15, 0)
         else => was.cash
       }
+  }
+
+  // Nor does a tow cost the player their place or their journey, unless they type `stop`.
+  claim if succeeds {
+    drivers.is_left_in_place(
+      (old state).drivers.row(name),
+      state.drivers.row(name),
+      action is :stop,
+    )
   }
 
   // A journey is the one that the player asked for.

@@ -73,6 +73,30 @@ pub spec fn is_settled(before: Driver?, after: Driver?, now: Minute, rewards: In
   }
 }
 
+// What the driver would be doing if they had waited instead of towing.
+spec fn Driver.without_tow(self) -> Activity {
+  match @activity {
+    :busy(:towing, _) => :parked
+    :busy(:towing_at_edge(leg), _) => :at_edge(leg)
+    else => @activity
+  }
+}
+
+pub spec fn Driver.is_towing(self) -> Bool { @activity is :busy(:towing | :towing_at_edge(_), _) }
+
+// Whether a change that begins, carries on or ends a tow has left the van and its journey alone.
+// Only `stop` can end the guidance meanwhile.
+pub spec fn is_left_in_place(before: Driver?, after: Driver?, is_command: Bool) -> Bool {
+  was = before else return true
+  driver = after else return false
+  if not was.is_towing() and not driver.is_towing() { return true }
+  has_stopped = is_command and driver == Driver { ..was, destination: none }
+  driver.place == was.place
+    and driver.without_tow() == was.without_tow()
+    and driver.parcel == was.parcel
+    and (driver.destination == was.destination or has_stopped)
+}
+
 pub fn Task.description(self) -> Text {
   match self {
     :driving(leg) => "driving to {leg.to().title}"

@@ -309,6 +309,11 @@ pub fn advance(edit state: State) {
   // A driver who arrives under guidance takes the next leg by all that the vans have now shown.
   claim every name: Text { is_sent_on((old state.drivers).row(name), state, name) }
 
+  // A van whose tow has ended waits where it was.
+  claim every name: Text {
+    drivers.is_left_in_place((old state.drivers).row(name), state.drivers.row(name), false)
+  }
+
   due = due_tasks(state)
   for done, (name, task) in due {
     invariant lessons.explain(
