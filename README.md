@@ -15,7 +15,7 @@ If you run a server, know its limits:
 - A person with two names is two witnesses. The limit on sign-ups from each address only slows that down.
 - A name stays taken even if its key is lost, and there's room for 10,000.
 - Spare names can dilute a reward to nothing, since each share is rounded down. At a trust of 50, 51 sharers get $0 each.
-- A lie told just before a road changes can bring about a reward, which its teller can then collect.
+- A true report made just before a road changes can bring about a reward, which its teller can then collect. A lie told then is true afterward, and tends to prevent one.
 - The voice can't tell a true warning from a false one, so a false warning is spared too.
 - The clock slows with thousands of busy drivers. With 2,000, it runs at about two thirds of its speed.
 
