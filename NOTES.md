@@ -1,7 +1,7 @@
 # Notes
 
 ## Open questions
-None.
+- Should a warning also be spared by a van that set off earlier in the same minute? Rule 14 is read in whole minutes, since a journey that ends exactly K minutes after a warning has to check it. The water only moves between minutes, so that van met the same road as the report describes.
 
 ## Rules that must always hold
 1. The voice never peeks. What it believes depends only on the evidence that it has received, and on the time.
@@ -26,7 +26,7 @@ None.
 - A repeated true report may build a record, up to a trust of 100. That's one witness with a good record.
 - The voice knows where the places are, and which are neighbors. It can only come to believe in a road between neighbors.
 - Repeating a report renews its date. It doesn't add weight beyond the witness's trust.
-- A report has to be made, or retracted, while parked at one end of the stretch. Every finished journey is evidence, whether or not the driver wants it to be.
+- A report has to be made, or retracted, while parked at one end of the stretch. Every finished journey becomes evidence, but its driver can replace it with a report, and retract that.
 - A driver can retract their latest evidence on a stretch just if it's a report, and is under six hours old. They then have none there: nothing weighs, is listed by `why`, is checked by a journey or shares a reward, and what the report replaced doesn't come back, even if that was a journey.
 - A report that's retracted before a splash isn't blamed for it, and one that's retracted before a complaint isn't borne out by it. One that's retracted in the minute of the splash or later is still blamed, by rule 7.
 - A journey by another witness, a player's own sinking included, is dated from its end. It checks only a driver's latest evidence, within an hour of it.
@@ -53,5 +53,5 @@ None.
 - A name is 2 to 16 ASCII letters or digits, in either case. A lost key can't be recovered. Two connections under one name share one van.
 - The key is shown before the sign-up is saved, and "Welcome" confirms it. If the key comes but the welcome doesn't, either the key works or the name isn't the player's. The right key works however many wrong ones have come from its address.
 - Commands aren't paced, names don't expire, and a key needn't be typed back.
-- There's room for 10,000 names, and an address may try 20 sign-ups an hour. A line may have 256 bytes. A connection is closed after 5 minutes of silence before sign-in, or an hour after it, and at once for a wrong key or a first line that isn't a command.
-- The server takes one connection for each 320 KB of its memory limit, and tells any more that the valley is full.
+- There's room for 10,000 names, and an address may try 20 sign-ups an hour, counted afresh after a restart. A line may have 256 bytes. A connection is closed after 5 minutes of silence before sign-in, or an hour after it, and at once for a wrong key or a first line that isn't a command.
+- The server takes one connection for each 320 KB of its memory limit, or fewer if its limit on open files is low, and tells any more that the valley is full.

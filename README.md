@@ -12,12 +12,16 @@ Connect to that port with any line-by-line client, such as nc or telnet, and typ
 The world is saved in the folder `data`, or the one given by `--data`. A minute of the game lasts a second, which `--minute 500ms` would halve.
 
 If you run a server, know its limits:
-- A person with two names is two witnesses. The limit on sign-ups from each address only slows that down.
+- A person with two names is two witnesses. The limit on sign-ups from each address only slows that down, and a restart resets it.
 - A name stays taken even if its key is lost, and there's room for 10,000.
 - Spare names can dilute a reward to nothing, since each share is rounded down. At a trust of 50, 51 sharers get $0 each.
 - A true report made just before a road changes can bring about a reward, which its teller can then collect. A lie told then is true afterward, and tends to prevent one.
 - The voice can't tell a true warning from a false one, so a false warning is spared too.
-- The clock slows with thousands of busy drivers. With 2,000, it runs at about two thirds of its speed.
+- A driver who drove a dry road can be blamed for a splash after it floods.
+- Any verdict shields a driver on that stretch for an hour, even one who then lies.
+- The clock slows with thousands of busy drivers. With 2,000, it runs at about two thirds of its speed. With 9,000 or more playing at once, it runs at under a third, and commands can wait over 20 seconds.
+- The limit on open files also caps connections, at about 450 for 1,024 files.
+- With `STET_MEMORY=48M`, all 10,000 names get in if 100 play at a time. That's too little for all their vans to make long journeys at once. The clock stands still while memory is full, and a restart frees what the news was using.
 
 ## Playing
 Start with `job` and then `go`. `look` shows the truth about where you are, `map` shows what the voice believes, and `help` lists the rest. This is a dishonest morning, with some lines left out:
@@ -131,7 +135,7 @@ The proofs take the store's word for how its tables behave. Nearly all are about
 
 The compiler also refuses any call to the terrain or the notes of splashes from the voice's modules, lets only the code for connections test a key, and keeps that code from calling an action except by the proved way (package.stet). That cash is never negative is checked at run time.
 
-The rest is only tested. That includes the other replies, that a key is never saved, logged or shown to anyone else, the limits on sign-ups and wrong keys, and races between players. So is recovery: a sign-up, a report, a retraction, a tow, a truck, a delivery and a reward are each tried with a crash, a power loss or a bad disk at each step, and the blame for a splash with a restart. Whole games' verdicts, retractions and rewards are compared with a slow model, in src/ledger.tests. test/crowd.py runs the built server with 1,000 drivers, and slow/full_valley.sh with 10,000. test/rush_hour.py has 10,000 arrive in one minute, test/mass_blame.py has them all vouch for a flooded road, test/mass_reward.py has them share one reward, and test/flood.py floods it with strangers.
+The rest is only tested. That includes the other replies, that a key is never saved, logged or shown to anyone else, the limits on sign-ups and wrong keys, and races between players. So is recovery: a sign-up, a report, a retraction, a tow, a truck, a delivery and a reward are each tried with a crash, a power loss or a bad disk at each step, and the blame for a splash, a warning and a tow at the edge with a restart. Whole games' verdicts, warnings, retractions and rewards are compared with a slow model, in src/ledger.tests. That news is kept in order for six hours, and no longer, is tested in src/news.tests, and slow/small_server.py has 10,000 drivers come and go in 48 MB. test/crowd.py runs the built server with 1,000 drivers, and slow/full_valley.sh with 10,000. test/rush_hour.py has 10,000 arrive in one minute, test/mass_blame.py has them all vouch for a flooded road, test/mass_reward.py has them share one reward, and test/flood.py floods it with strangers.
 
 ## Where things are
 | In src/ | |
