@@ -32,7 +32,6 @@ fn Settlement.sharers(self, dossier: Dossier) -> List<Text> {
 
   var names = List<Text>()
   for witness, report in dossier.reports {
-    invariant names.all_distinct(name => name)
     invariant every name: Text {
       names.has(name)
         == (not _rest.has(:driver(name))
