@@ -1,8 +1,5 @@
 # Notes
 
-## Open questions
-- Should a warning also be spared by a van that set off earlier in the same minute? Rule 14 is read in whole minutes, since a journey that ends exactly K minutes after a warning has to check it. The water only moves between minutes, so that van met the same road as the report describes.
-
 ## Rules that must always hold
 1. The voice never peeks. What it believes depends only on the evidence that it has received, and on the time.
 2. The route that it gives me is a shortest one on the map that it believes, and it only says that there's none when there's none.
@@ -30,6 +27,7 @@
 - A driver can retract their latest evidence on a stretch just if it's a report, and is under six hours old. They then have none there: nothing weighs, is listed by `why`, is checked by a journey or shares a reward, and what the report replaced doesn't come back, even if that was a journey.
 - A report that's retracted before a splash isn't blamed for it, and one that's retracted before a complaint isn't borne out by it. One that's retracted in the minute of the splash or later is still blamed, by rule 7.
 - A journey by another witness, a player's own sinking included, is dated from its end. It checks only a driver's latest evidence, within an hour of it.
+- "Before my warning" goes by whole minutes, so a van that set off earlier in the warning's own minute does check it.
 - A warning spares whichever report of closed is its driver's latest when the journey ends, even if they've reversed or retracted in between. It doesn't spare a report of open, and a sinking still bears it out. A world from before warnings has none.
 - A driver is checked at most once an hour on each stretch, counted from one verdict to the next, whatever they retract in between. The voice can't tell a lie from a road that has since flooded.
 - A van covers a kilometer a minute, and the truck half that. A vehicle that sets off on a dry road gets through, even if the road floods meanwhile.
