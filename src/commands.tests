@@ -11,6 +11,27 @@ test "a command with the wrong words gets its own lines of the help" {
   expect play(edit state, "ann", "driv").starts_with("I don't understand that.")
 }
 
+test "help, look and map each have a short form" {
+  (short, long) = each(("?", "help"), ("l", "look"), ("m", "map"))
+  var state = world_at(:village, 35)
+  expect play(edit state, "ann", short) == play(edit state, "ann", long)
+}
+
+test "a parked driver can't continue into the lake, but can stop with no guidance to end" {
+  var state = world_at(:village, 35)
+  expect play(edit state, "ann", "continue into the lake") == "You aren't at the water's edge."
+  expect play(edit state, "ann", "stop") == "VOICE: Guidance has ended."
+}
+
+test "there's a route to where you are, but why needs the two ends of one stretch" {
+  var state = world_at(:village, 35)
+  expect play(edit state, "ann", "route village") == "VOICE: village, 0 km."
+  expect play(edit state, "ann", "why mill dam")
+    == "Name the two ends of one road. No single stretch joins the Mill to the Dam."
+  expect play(edit state, "ann", "why village")
+    == "Name the two ends of one road. No single stretch joins the Village to the Village."
+}
+
 type Minutes = Int where 0 <= it <= 15
 type Step = act(is_ann: Bool, action: Action) | ask(Query) | wait(Minutes)
 

@@ -120,6 +120,20 @@ test "one address can't sign up a mob of witnesses" {
   })
 }
 
+test "before sign-in, an empty line is ignored, and help or half a command gets a hint" {
+  with_server(() => {
+    _ = receive("ann")
+    expect send("ann", "") == ""
+    for line in ["help", "new", "new two words", "login ann"] {
+      reply = write_bytes("ann", "{line}\n", 2s)
+      expect reply.bytes() == "Type `new NAME` to start, or `login NAME KEY` to come back.\n"
+      expect not reply.is_closed()
+    }
+
+    expect send("ann", "NEW Ann").contains("\nWelcome, ann.\n")
+  })
+}
+
 test "a stranger's first line closes the connection, and the lines after it aren't run" {
   with_server(() => {
     expect write_bytes("stranger", "EHLO there\nnew ann\n", 1s).is_closed()
@@ -382,6 +396,25 @@ test "when two drivers race for the only motorist, one is paid" {
   })
 }
 
+test "the radio announces a tow, and doesn't catch up a driver who had it off" {
+  with_slow_server(() => {
+    _ = sign_up("ann")
+    approach("ann", "island")
+    while not send("ann", "look").contains("In the water nearby") { wait(slow_minute) }
+    for name in ["bo", "cy"] { _ = sign_up(name) }
+    _ = send("cy", "radio off")
+
+    reply = try_to_tow("ann")
+    motorist = reply.cut_text("You hook up ").1?.cut(',').0 else panic("no tow: {reply}")
+    expect receive("bo") == "[radio] ann is towing {motorist} out of the lake at the Island.\n"
+
+    wait(slow_minute)
+    expect send("cy", "radio on") == "The radio is on.\n"
+    wait(slow_minute * 10)
+    expect not receive("cy").contains("is towing")
+  })
+}
+
 // Has ann vouch for chapel-pub from the Pub, and returns once a motorist has gone in on her word.
 fn lure_motorist() {
   expect send("ann", "drive pub").contains("You set off")
@@ -452,6 +485,28 @@ test "the server starts on a full disk, and shows the world as it was" {
     set_disk_fault(:full)
     start([])
     expect send("again", login).contains("08:30 at the Village.")
+  })
+}
+
+test "a minute of under 10 ms is refused, with exit code 2" {
+  scenarios.run(main, autostart: false, () => {
+    ended = scenarios.run_command("--listen 127.0.0.1:8090 --minute 9ms")
+    expect ended.exit_code == 2 and ended.stderr.contains("has to be at least 10ms")
+  })
+}
+
+test "a second server on a folder that's in use exits with 3" {
+  with_server(() => {
+    expect scenarios.run_command("--listen 127.0.0.1:8091").exit_code == 3
+    _ = sign_up("ann")
+  })
+}
+
+test "a player is told when the server is stopping" {
+  with_slow_server(() => {
+    _ = sign_up("ann")
+    scenarios.send_sigterm()
+    expect receive("ann") == "The server is stopping. Goodbye.\n"
   })
 }
 

@@ -1,4 +1,5 @@
-import ./helpers { pass, play, world_at }
+import ./accounts { Name }
+import ./helpers { news_for, pass, pass_until, play, world_at }
 
 expect time_of_day(0) == "08:00" and time_of_day(16 * 60 + 5) == "00:05"
 
@@ -15,6 +16,29 @@ test "a driver sees the truth, and where the voice is wrong about it" {
     """
 }
 
+test "a driver sees a road that the survey missed, and open water that it has right" {
+  var at_farm = world_at(:farm, 35), at_pub = world_at(:pub, 35)
+  expect play(edit at_farm, "ann", "look")
+    .contains("\n  boatyard  8 km  dry road      (the voice thinks you can't)\n")
+  expect play(edit at_pub, "ann", "look").contains("\n  chapel    5 km  open water\n")
+}
+
+test "a driver who is afloat or sunk sees only how long there is to go" {
+  var state = world_at(:pub, 35)
+  pass_until(edit state, 7)
+  _ = play(edit state, "ann", "ford chapel")
+  expect play(edit state, "ann", "look")
+    == "08:07. You're afloat, bound for the Chapel, with 10 min to go."
+  for line in ["drive chapel", "continue into the lake"] { _ = play(edit state, "bo", line) }
+  expect play(edit state, "bo", "look")
+    == "08:07. You're sitting on the roof of your van, with 12 min to go."
+
+  pass_until(edit state, 18)
+  expect news_for(state, "bo") == []
+  pass_until(edit state, 19)
+  expect news_for(state, "bo") == ["The county wrecker winches you back to the Pub."]
+}
+
 test "the richest driver comes first" {
   var state = world_at(:pub, 20)
   _ = play(edit state, "ann", "ford chapel")
@@ -22,6 +46,16 @@ test "the richest driver comes first" {
     "  1. bo                   $30  trust 50: 0 borne out, 0 contradicted",
     "  2. ann                  $15  trust 50: 0 borne out, 0 contradicted",
   ]
+}
+
+test "scores lists ten drivers, and those who tie are in alphabetical order" {
+  var state = State {}
+  for name in "zed mo lu kit jo ida hal gus flo ed di cy".words() {
+    state.sign_up(Name.of(name) else panic("a bad name"), "key")
+  }
+
+  listed = play(edit state, "zed", "scores").lines().map(line => copy line.words().list()[1])
+  expect listed == ["cy", "di", "ed", "flo", "gus", "hal", "ida", "jo", "kit", "lu"]
 }
 
 test "the map shows what the voice believes, and not where the water is" {
