@@ -1,8 +1,10 @@
 // Whom a stranded motorist's complaint checks, and what it shows the voice.
 import random
-import ./accounts { Name }
 import ./atlas { Stretch }
-import ./helpers { add_motorist, likely_line, news_for, pass, pass_until, play, players, world_at }
+import ./helpers {
+  add_driver, add_motorist, likely_line, news_for, pass, pass_until, play, play_at, players, trust,
+  world_at,
+}
 import ./speech
 import ./splashes { Splashes }
 import ./state { State }
@@ -11,17 +13,8 @@ import ./terrain { Level, Terrain }
 // Returns a world in which four drivers are at the Pub, and only the lake is wet.
 fn at_the_pub() -> State {
   var state = world_at(:pub, 10)
-  for name in ["cy", "di"] {
-    state.sign_up(Name.of(name) else panic("a bad name"), "key")
-    _ = state.drivers.update(name, driver => { driver.place = :pub })
-  }
-
+  for name in ["cy", "di"] { add_driver(edit state, name, :pub) }
   state
-}
-
-fn play_at(edit state: State, minute: Int, name: Str, line: Str) {
-  pass_until(edit state, minute)
-  _ = play(edit state, name, line)
 }
 
 // Has the voice send a motorist from the Pub into the lake on chapel-pub.
@@ -34,8 +27,6 @@ fn splash_at(edit state: State, minute: Int) {
     and since == minute
 }
 
-fn trust(state: State, name: Str) -> Int { state.voice.record(name).trust() }
-
 fn verdicts(state: State, name: Str) -> List<Text> {
   news_for(state, name).filter(item => item.starts_with("VOICE: Your evidence"))
 }
@@ -44,11 +35,11 @@ fn why(state: State, stretch: Stretch) -> Text { speech.why(state.voice, stretch
 
 test "a liar who takes the lie back and tows is paid, but contradicted" {
   var state = at_the_pub()
-  play_at(edit state, 95, "ann", "report chapel open")
+  _ = play_at(edit state, 95, "ann", "report chapel open")
   splash_at(edit state, 100)
-  play_at(edit state, 104, "ann", "report chapel closed")
+  _ = play_at(edit state, 104, "ann", "report chapel closed")
   expect not state.voice.believes(:chapel_pub, 104)
-  play_at(edit state, 105, "ann", "tow")
+  _ = play_at(edit state, 105, "ann", "tow")
   expect verdicts(state, "ann")
     == ["VOICE: Your evidence on chapel-pub was contradicted. My trust in you is 35."]
   expect state.driver("ann").cash == 55
@@ -63,11 +54,11 @@ test "a liar who takes the lie back and tows is paid, but contradicted" {
 
 test "a crossing that a motorist followed is contradicted, however its driver's story changes" {
   var state = at_the_pub()
-  play_at(edit state, 85, "ann", "ford chapel")
+  _ = play_at(edit state, 85, "ann", "ford chapel")
   splash_at(edit state, 100)
-  play_at(edit state, 101, "ann", "report pub closed")
-  play_at(edit state, 102, "ann", "report pub open")
-  play_at(edit state, 103, "ann", "report pub closed")
+  _ = play_at(edit state, 101, "ann", "report pub closed")
+  _ = play_at(edit state, 102, "ann", "report pub open")
+  _ = play_at(edit state, 103, "ann", "report pub closed")
   pass_until(edit state, 120)
   expect trust(state, "ann") == 35
 }
@@ -76,7 +67,7 @@ test "a sinking is unknown until the complaint, and a second one within the hour
   var state = at_the_pub()
   for minute in 95..=119 {
     if minute is 100 | 110 { splash_at(edit state, minute) }
-    play_at(edit state, minute, "ann", "report chapel open")
+    _ = play_at(edit state, minute, "ann", "report chapel open")
   }
 
   expect trust(state, "ann") == 50 and not why(state, :chapel_pub).contains("sank")
@@ -89,10 +80,10 @@ test "a sinking is unknown until the complaint, and a second one within the hour
 
 test "after the splash, a report of open isn't blamed, and one of closed is borne out" {
   var state = at_the_pub()
-  play_at(edit state, 95, "ann", "report chapel open")
+  _ = play_at(edit state, 95, "ann", "report chapel open")
   splash_at(edit state, 100)
-  play_at(edit state, 100, "bo", "report chapel open")
-  play_at(edit state, 100, "cy", "report chapel closed")
+  _ = play_at(edit state, 100, "bo", "report chapel open")
+  _ = play_at(edit state, 100, "cy", "report chapel closed")
   pass_until(edit state, 120)
   expect trust(state, "ann") == 35 and trust(state, "cy") == 55
   expect trust(state, "bo") == 50 and verdicts(state, "bo") == []
@@ -101,7 +92,7 @@ test "after the splash, a report of open isn't blamed, and one of closed is born
 test "a word is blamed if it's under an hour old at the splash" {
   (minute, expected) = each((41, 35), (40, 50))
   var state = at_the_pub()
-  play_at(edit state, minute, "ann", "report chapel open")
+  _ = play_at(edit state, minute, "ann", "report chapel open")
   splash_at(edit state, 100)
   pass_until(edit state, 120)
   expect trust(state, "ann") == expected
@@ -109,18 +100,18 @@ test "a word is blamed if it's under an hour old at the splash" {
 
 test "a crossing that ends in the minute of the splash came before it" {
   var state = at_the_pub()
-  play_at(edit state, 90, "ann", "ford chapel")
+  _ = play_at(edit state, 90, "ann", "ford chapel")
   splash_at(edit state, 100)
-  play_at(edit state, 100, "ann", "report pub closed")
-  play_at(edit state, 100, "ann", "tow")
+  _ = play_at(edit state, 100, "ann", "report pub closed")
+  _ = play_at(edit state, 100, "ann", "tow")
   expect trust(state, "ann") == 35
 }
 
 test "a lie that's taken back before the splash isn't blamed" {
   var state = at_the_pub()
-  play_at(edit state, 90, "ann", "report chapel open")
-  play_at(edit state, 95, "ann", "report chapel closed")
-  for name in ["bo", "cy"] { play_at(edit state, 96, name, "report chapel open") }
+  _ = play_at(edit state, 90, "ann", "report chapel open")
+  _ = play_at(edit state, 95, "ann", "report chapel closed")
+  for name in ["bo", "cy"] { _ = play_at(edit state, 96, name, "report chapel open") }
   splash_at(edit state, 100)
   pass_until(edit state, 120)
   expect trust(state, "ann") == 55 and trust(state, "bo") == 35 and trust(state, "cy") == 35
@@ -129,7 +120,7 @@ test "a lie that's taken back before the splash isn't blamed" {
 test "retracting a lie saves its teller just if that comes before the splash" {
   (minute, expected) = each((99, 50), (100, 35), (119, 35))
   var state = at_the_pub()
-  for name in ["ann", "bo"] { play_at(edit state, 95, name, "report chapel open") }
+  for name in ["ann", "bo"] { _ = play_at(edit state, 95, name, "report chapel open") }
   if minute >= 100 { splash_at(edit state, 100) }
   pass_until(edit state, minute)
   expect play(edit state, "ann", "retract chapel").starts_with("VOICE: Withdrawn.")
@@ -141,19 +132,19 @@ test "retracting a lie saves its teller just if that comes before the splash" {
 
 test "a lie that's retracted is still blamed once the voice has done its hourly forgetting" {
   var state = at_the_pub()
-  play_at(edit state, 51, "ann", "report chapel open")
+  _ = play_at(edit state, 51, "ann", "report chapel open")
   splash_at(edit state, 110)
-  play_at(edit state, 111, "ann", "retract chapel")
+  _ = play_at(edit state, 111, "ann", "retract chapel")
   pass_until(edit state, 130)
   expect trust(state, "ann") == 35
 }
 
 test "a complaint doesn't bear out a report of closed that has been retracted" {
   var state = at_the_pub()
-  play_at(edit state, 95, "ann", "report chapel open")
+  _ = play_at(edit state, 95, "ann", "report chapel open")
   splash_at(edit state, 100)
-  for name in ["bo", "cy"] { play_at(edit state, 101, name, "report chapel closed") }
-  play_at(edit state, 102, "bo", "retract chapel")
+  for name in ["bo", "cy"] { _ = play_at(edit state, 101, name, "report chapel closed") }
+  _ = play_at(edit state, 102, "bo", "retract chapel")
   pass_until(edit state, 120)
   expect verdicts(state, "bo") == [] and trust(state, "cy") == 55
 }
@@ -181,7 +172,7 @@ fn send_home(edit state: State) {
 test "a sinking doesn't check a driver who drove the road once it had reopened" {
   var state = at_the_pub()
   flood_low_street(edit state)
-  play_at(edit state, 103, "di", "drive village")
+  _ = play_at(edit state, 103, "di", "drive village")
   pass_until(edit state, 120)
   expect why(state, :village_pub).contains("di drove it 11 min ago")
   expect verdicts(state, "di") == []
@@ -210,12 +201,12 @@ test "a sinking replaces the journey of a motorist who set off before it and arr
 
 test "a sinking doesn't replace a later one, but still checks the drivers" {
   var state = at_the_pub()
-  play_at(edit state, 95, "ann", "report chapel open")
+  _ = play_at(edit state, 95, "ann", "report chapel open")
   splash_at(edit state, 100)
   splash_at(edit state, 110)
   state.motorists.reverse()  // A tow takes the first in the list.
-  play_at(edit state, 112, "bo", "tow")
-  play_at(edit state, 113, "cy", "report chapel closed")
+  _ = play_at(edit state, 112, "bo", "tow")
+  _ = play_at(edit state, 113, "cy", "report chapel closed")
   pass_until(edit state, 120)
   expect why(state, :chapel_pub).count("the motorists") == 1
   expect why(state, :chapel_pub).contains("-29  the motorists sank on it 10 min ago")
@@ -233,9 +224,9 @@ test "whatever I show afterward, a motorist who went in on my word contradicts m
 ) {
   var state = at_the_pub()
   if by_truck {
-    play_at(edit state, 70 - age - 10, "ann", "ford chapel")
+    _ = play_at(edit state, 70 - age - 10, "ann", "ford chapel")
   } else {
-    play_at(edit state, 70 - age, "ann", "report chapel open")
+    _ = play_at(edit state, 70 - age, "ann", "report chapel open")
   }
 
   splash_at(edit state, 70)
@@ -266,7 +257,7 @@ test "until a motorist complains, the voice is just as it would be with them sti
   seed: Int,
 ) {
   var state = at_the_pub(), rng = random.new(seed)
-  play_at(edit state, 0, "ann", "report chapel open")
+  _ = play_at(edit state, 0, "ann", "report chapel open")
   splash_at(edit state, 5)
   var twin = copy state
   :stranded(leg, _) = state.motorists[0].progress else panic("they've just gone in")

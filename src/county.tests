@@ -1,10 +1,9 @@
 // Unless a test says otherwise, it's about village-pub, which is under water from 40%.
 import random
-import ./accounts { Name }
 import ./clock
 import ./helpers {
-  add_motorist, crowded_world, lap_at_low_street, line_on_low_street, news_for, pass, pass_until,
-  play, players, world_at,
+  add_driver, add_motorist, crowded_world, flood_at, lap_at_low_street, line_on_low_street,
+  news_for, pass, pass_until, play, play_at, players, reopen_at, world_at,
 }
 import ./parcels { Parcel }
 import ./evidence
@@ -18,12 +17,8 @@ const withdrawal = "The reward for village-pub is withdrawn."
 
 fn at_the_village() -> State {
   var state = world_at(:village, 35)
-  for name in ["cy", "di"] { join(edit state, name) }
+  for name in ["cy", "di"] { add_driver(edit state, name, :village) }
   state
-}
-
-fn join(edit state: State, name: Str) {
-  state.sign_up(Name.of(name) else panic("a bad name"), "key")
 }
 
 // Gives a driver this many checks, each on a road of its own, and none of them village-pub.
@@ -34,28 +29,12 @@ fn add_checks(edit state: State, name: Str, count: Size, was_right: Bool) {
   }
 }
 
-// Has the water cross the road in this minute, and then keeps it well clear of any road's level.
-fn change_at(edit state: State, minute: Int, floods: Bool) {
-  pass_until(edit state, minute - 1)
-  var rng = random.new(minute)
-  state.terrain = if floods { Terrain.new(39, 45) } else { Terrain.new(40, 35) }
-  clock.tick(edit state, edit rng)
-  expect state.terrain.is_dry(:village_pub) != floods
-  state.terrain = Terrain.new(state.terrain.heading_for, state.terrain.heading_for)
-}
-
-fn flood_at(edit state: State, minute: Int) { change_at(edit state, minute, true) }
-
-fn reopen_at(edit state: State, minute: Int) { change_at(edit state, minute, false) }
-
 fn report_at(edit state: State, minute: Int, name: Str, words: Str) {
-  pass_until(edit state, minute)
-  expect play(edit state, name, "report {words}").starts_with("VOICE: ")
+  expect play_at(edit state, minute, name, "report {words}").starts_with("VOICE: ")
 }
 
 fn retract_at(edit state: State, minute: Int, name: Str) {
-  pass_until(edit state, minute)
-  expect play(edit state, name, "retract pub").starts_with("VOICE: Withdrawn.")
+  expect play_at(edit state, minute, name, "retract pub").starts_with("VOICE: Withdrawn.")
 }
 
 fn announcements(state: State) -> List<Text> {
@@ -256,7 +235,7 @@ test "a share that rounds down to nothing isn't paid or mentioned" {
   (count, dollars) = each((50, 1), (51, 0), (60, 0))
   var state = at_the_village()
   names = List.filled_by(count, i => "van{i}")
-  for name in names { join(edit state, name) }
+  for name in names { add_driver(edit state, name, :village) }
   flood_at(edit state, 120)
   for name in names { report_at(edit state, 125, name, "pub closed") }
   pass_until(edit state, 130)
@@ -310,7 +289,7 @@ test "a reward stays on offer if every report is retracted before the county loo
 
 test "a retraction that puts the voice right settles a reward, and earns none of it" {
   var state = world_at(:village, 45)
-  for name in ["cy", "di"] { join(edit state, name) }
+  for name in ["cy", "di"] { add_driver(edit state, name, :village) }
   add_checks(edit state, "di", 10, true)
   report_at(edit state, 299, "di", "pub closed")
   reopen_at(edit state, 300)

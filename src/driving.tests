@@ -1,4 +1,4 @@
-import ./helpers { news_for, pass, play, world_at }
+import ./helpers { news_for, pass, play, trust, world_at }
 import ./terrain { Level, Terrain }
 
 test "a drive takes a minute a kilometer, and the voice learns of it only on arrival" {
@@ -121,7 +121,7 @@ test "a crossing convinces the voice of a road, and sinking on it shows the witn
 
   expect play(edit state, "bo", "continue").starts_with("You continue into the lake.")
   pass(edit state, 12)
-  expect state.driver("bo").place == :pub and state.voice.record("ann").trust() == 35
+  expect state.driver("bo").place == :pub and trust(state, "ann") == 35
   expect play(edit state, "bo", "route chapel") == "VOICE: pub > mill > chapel, 8 km."
 }
 

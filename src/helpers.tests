@@ -8,15 +8,18 @@ import ./motorists { Motorist }
 import ./state { State }
 import ./terrain { Level, Terrain }
 
+pub const players: List<Text> = ["ann", "bo"]
+
 // Returns a world in which ann and bo are at the same place, and there are no motorists.
 pub fn world_at(place: Place, level: Level) -> State {
   var state = State { terrain: Terrain.new(level, level), motorists: [] }
-  for name in ["ann", "bo"] {
-    state.sign_up(Name.of(name) else panic("a bad name"), "key")
-    _ = state.drivers.update(name, driver => { driver.place = place })
-  }
-
+  for name in players { add_driver(edit state, name, place) }
   state
+}
+
+pub fn add_driver(edit state: State, name: Str, place: Place) {
+  state.sign_up(Name.of(name) else panic("a bad name"), "key")
+  _ = state.drivers.update(name, driver => { driver.place = place })
 }
 
 // Adds a motorist who reaches the first end of a stretch in a minute, and asks the voice the way.
@@ -42,6 +45,22 @@ pub fn pass(edit state: State, minutes: Int) {
 
 pub fn pass_until(edit state: State, minute: Int) { pass(edit state, minute - state.now) }
 
+pub fn flood_at(edit state: State, minute: Int) { change_low_street_at(edit state, minute, true) }
+
+pub fn reopen_at(edit state: State, minute: Int) { change_low_street_at(edit state, minute, false) }
+
+// Has the water cross village-pub in this minute, and then keeps it well clear of any road's level.
+fn change_low_street_at(edit state: State, minute: Int, floods: Bool) {
+  require minute % 3 == 0  // The water only moves in every third minute.
+
+  pass_until(edit state, minute - 1)
+  var rng = random.new(minute)
+  state.terrain = if floods { Terrain.new(39, 45) } else { Terrain.new(40, 35) }
+  clock.tick(edit state, edit rng)
+  expect state.terrain.is_dry(:village_pub) != floods
+  state.terrain = Terrain.new(state.terrain.heading_for, state.terrain.heading_for)
+}
+
 // Runs a line as the server does, and returns the reply.
 pub fn play(edit state: State, name: Str, line: Str) -> Text {
   var draft = copy state
@@ -65,9 +84,9 @@ fn run(edit state: State, name: Str, line: Str) -> Text {
 
 pub fn news_for(state: State, name: Str) -> List<Text> { state.news.since(0, name, false) }
 
-// ## Random games
+pub fn trust(state: State, name: Str) -> Int { state.voice.record(name).trust() }
 
-pub const players: List<Text> = ["ann", "bo"]
+// ## Random games
 
 // Returns a world with its whole crowd, in which ann and bo can afford to take the truck often.
 pub fn crowded_world(place: Place, level: Level) -> State {

@@ -3,7 +3,7 @@ import random
 import ./atlas { Place, Stretch }
 import ./clock
 import ./helpers {
-  crowded_world, news_for, pass, pass_until, play, play_at, players, take_turns, world_at,
+  crowded_world, news_for, pass, pass_until, play, play_at, players, take_turns, trust, world_at,
 }
 import ./state { State }
 import ./terrain { Level, Terrain }
@@ -96,14 +96,14 @@ test "a report can be retracted at the water's edge, but a sinking can't" {
 }
 
 test "a journey doesn't check a retracted report, but a verdict that came first stays" {
-  (minute, trust) = each((103, 50), (107, 35))
+  (minute, expected) = each((103, 50), (107, 35))
   var state = at_minute_100()
   _ = play(edit state, "ann", "report pub closed")
   _ = play(edit state, "bo", "drive pub")
   expect play_at(edit state, minute, "ann", "retract pub") == now_open
   pass_until(edit state, 110)
-  expect state.voice.record("ann").trust() == trust
-  expect news_for(state, "ann").is_empty() == (trust == 50)
+  expect trust(state, "ann") == expected
+  expect news_for(state, "ann").is_empty() == (expected == 50)
 }
 
 test "a report can be retracted until it's six hours old" {

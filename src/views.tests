@@ -1,5 +1,4 @@
-import ./accounts { Name }
-import ./helpers { news_for, pass, pass_until, play, world_at }
+import ./helpers { add_driver, news_for, pass, pass_until, play, world_at }
 
 expect time_of_day(0) == "08:00" and time_of_day(16 * 60 + 5) == "00:05"
 
@@ -51,7 +50,7 @@ test "the richest driver comes first" {
 test "scores lists ten drivers, and those who tie are in alphabetical order" {
   var state = State {}
   for name in "zed mo lu kit jo ida hal gus flo ed di cy".words() {
-    state.sign_up(Name.of(name) else panic("a bad name"), "key")
+    add_driver(edit state, name, :village)
   }
 
   listed = play(edit state, "zed", "scores").lines().map(line => copy line.words().list()[1])

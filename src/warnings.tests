@@ -1,25 +1,13 @@
 // Which journeys check a driver's "closed". Unless a test says otherwise, it's about village-pub,
 // which is 6 km long, and under water from 40%.
 import random
-import ./accounts { Name }
 import ./atlas { Leg, Stretch }
-import ./clock
 import ./drivers { Task }
-import ./helpers { add_motorist, news_for, pass, pass_until, play, play_at, world_at }
+import ./helpers {
+  add_driver, add_motorist, flood_at, news_for, pass, pass_until, play, play_at, trust, world_at,
+}
 import ./motorists { Motorist }
 import ./state { State }
-import ./terrain { Terrain }
-
-fn trust(state: State, name: Str) -> Int { state.voice.record(name).trust() }
-
-// The water rises in this minute, which has to be a multiple of 3.
-fn flood_at(edit state: State, minute: Int) {
-  pass_until(edit state, minute - 1)
-  var rng = random.new(minute)
-  state.terrain = Terrain.new(39, 45)
-  clock.tick(edit state, edit rng)
-  state.terrain = Terrain.new(45, 45)
-}
 
 // Has a motorist turn onto the road from the Village in this minute.
 fn send_motorist_at(edit state: State, minute: Int) {
@@ -97,8 +85,7 @@ test "the next warning comes an hour after the last, and only spares a report of
 
 test "the truck is treated like a van, though it takes twice as long" {
   var state = world_at(:pub, 35)
-  state.sign_up(Name.of("cy") else panic("a bad name"), "key")
-  _ = state.drivers.update("cy", driver => { driver.place = :pub })
+  add_driver(edit state, "cy", :pub)
   _ = play_at(edit state, 100, "bo", "ford chapel")
   _ = play_at(edit state, 105, "ann", "report chapel closed")
   _ = play_at(edit state, 106, "cy", "report chapel closed")
