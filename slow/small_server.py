@@ -8,21 +8,10 @@ import sys
 import time
 
 sys.path.insert(0, os.path.join(os.path.dirname(__file__), "../test"))
-from client import MAX_DRIVERS, connect, with_server
+from client import MAX_DRIVERS, ask, connect, with_server
 
 AT_ONCE = 100
 TRIPS = 25
-
-
-# This fails at a refusal, or after the minute of silence that a stopped clock would bring.
-async def ask(connection, line, wanted):
-    reader, writer = connection
-    writer.write(f"{line}\n".encode())
-    while True:
-        reply = (await asyncio.wait_for(reader.readline(), 60)).decode()
-        assert reply and not reply.startswith("The server"), f"{line!r} got {reply!r}"
-        if wanted in reply:
-            return
 
 
 async def visit(number):

@@ -4,7 +4,7 @@
 import asyncio
 import time
 
-from client import AT_ONCE, MAX_DRIVERS, ask, connect, with_server
+from client import ask, connect, fill_valley, with_server
 
 # It should take about 3 s for a motorist to go in and complain.
 MAX_SECONDS = 30
@@ -18,18 +18,6 @@ async def wait_for_flood():
     while (await ask(watcher, "look", "at the Village."))[:5] < "08:21":
         await asyncio.sleep(0.05)
     return login
-
-
-async def vouch(numbers):
-    for number in numbers:
-        connection = await connect(number)
-        await ask(connection, f"new d{number:015}", "Welcome,")
-        await ask(connection, "report pub open", "Thank you")
-        connection[1].close()
-
-
-async def fill_valley():
-    await asyncio.gather(*(vouch(range(1 + i, MAX_DRIVERS, AT_ONCE)) for i in range(AT_ONCE)))
 
 
 async def weightiest_witness(watcher):
@@ -49,5 +37,5 @@ async def watch(login):
 
 
 login = with_server(["--minute", "100ms"], wait_for_flood)
-with_server(["--minute", "1h"], fill_valley)
+with_server(["--minute", "1h"], lambda: fill_valley([("report pub open", "Thank you")]))
 with_server(["--minute", "100ms"], lambda: watch(login))
