@@ -1,6 +1,8 @@
 // A player's van, and what it's doing.
+import server/store
 import ./atlas { Leg, Place }
 import ./evidence { Minute }
+import ./old_drivers { DriverV1 }
 import ./parcels { Parcel }
 
 // Something that takes time, during which the driver can't start anything else.
@@ -8,8 +10,7 @@ pub type Task =
   | driving(Leg)
   | fording(Leg)
   | sinking(Leg)
-  | towing
-  | towing_at_edge(Leg)  // from where this leg goes into the water, where the van then waits
+  | towing(edge: Leg?)  // If the van was at the water's edge, that's where it waits afterward.
 
 pub type Activity =
   | parked
@@ -22,6 +23,12 @@ pub data Driver {
   destination: Place? = none,  // where the voice is guiding it
   parcel: Parcel? = none,
   cash: Size = 30,
+}
+
+pub Driver is store.Row {
+  version = 2
+
+  fn upgrade(take old: DriverV1) -> Driver { old.upgraded() }
 }
 
 // Hands over the parcel if it's for this place, and returns what that paid.
@@ -76,13 +83,13 @@ pub spec fn is_settled(before: Driver?, after: Driver?, now: Minute, rewards: In
 // What the driver would be doing if they had waited instead of towing.
 spec fn Driver.without_tow(self) -> Activity {
   match @activity {
-    :busy(:towing, _) => :parked
-    :busy(:towing_at_edge(leg), _) => :at_edge(leg)
+    :busy(:towing(none), _) => :parked
+    :busy(:towing(some(leg)), _) => :at_edge(leg)
     else => @activity
   }
 }
 
-pub spec fn Driver.is_towing(self) -> Bool { @activity is :busy(:towing | :towing_at_edge(_), _) }
+pub spec fn Driver.is_towing(self) -> Bool { @activity is :busy(:towing(_), _) }
 
 // Whether a change that begins, carries on or ends a tow has left the van and its journey alone.
 // Only `stop` can end the guidance meanwhile.
@@ -102,6 +109,6 @@ pub fn Task.description(self) -> Text {
     :driving(leg) => "driving to {leg.to().title}"
     :fording(leg) => "afloat, bound for {leg.to().title}"
     :sinking(_) => "sitting on the roof of your van"
-    :towing | :towing_at_edge(_) => "working the winch"
+    :towing(_) => "working the winch"
   }
 }

@@ -359,7 +359,7 @@ pub fn advance(edit state: State) {
 spec fn has_ended(task: Task, before: Driver?, after: Driver?) -> Bool {
   before is some(was)
     and after is some(driver)
-    and driver.activity == (if task is :towing_at_edge(leg) { :at_edge(leg) } else { :parked })
+    and driver.activity == (if task is :towing(some(leg)) { :at_edge(leg) } else { :parked })
     and driver.destination == was.destination
     and driver.place == if task is :driving(leg) | :fording(leg) { leg.to() } else { was.place }
 }
@@ -382,7 +382,7 @@ fn guide_onward(edit state: State, ended: [(Text, Task)]) {
   proved require ended.all_distinct(one => one.0)
   proved require every (name, task) in ended {
     state.drivers.row(name) is some(driver)
-      and (task is :towing_at_edge(_) or driver.activity is :parked)
+      and if task is :driving(_) | :fording(_) { driver.activity is :parked }
   }
 
   claim identical(state, State { ..old state, news: state.news, drivers: state.drivers })
@@ -483,7 +483,7 @@ fn finish(edit state: State, name: Str, task: Task) {
   claim has_ended(task, (old state).drivers.row(name), state.drivers.row(name))
 
   var driver = state.driver(name)
-  driver.activity = if task is :towing_at_edge(leg) { :at_edge(leg) } else { :parked }
+  driver.activity = if task is :towing(some(leg)) { :at_edge(leg) } else { :parked }
   match task {
     // The voice can't tell a crossing from a drive.
     :driving(leg) | :fording(leg) => {
@@ -503,7 +503,7 @@ fn finish(edit state: State, name: Str, task: Task) {
       )
       state.record_journey(:driver(name), leg.stretch, false)
     }
-    :towing | :towing_at_edge(_) => state.news.tell(name, "The winch is free again.", state.now)
+    :towing(_) => state.news.tell(name, "The winch is free again.", state.now)
   }
 
   state.drivers.put(name, driver)

@@ -162,7 +162,7 @@ pub spec fn of_task(name: Text, task: Task) -> [Lesson] {
   match task {
     :driving(leg) | :fording(leg) => [:journey(:driver(name), leg.stretch, true)]
     :sinking(leg) => [:journey(:driver(name), leg.stretch, false)]
-    :towing | :towing_at_edge(_) => []
+    :towing(_) => []
   }
 }
 

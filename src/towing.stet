@@ -1,6 +1,5 @@
 // Pulling motorists out of the lake, for a fee.
 import ./atlas { Place }
-import ./drivers { Task }
 import ./driving
 import ./lessons
 import ./motorists { Motorist }
@@ -51,8 +50,8 @@ pub fn tow(edit state: State, name: Str) -> Text {
   traffic.rescue(edit state, at, driver.place)
 
   driver.cash += fee
-  task: Task = if driver.activity is :at_edge(leg) { :towing_at_edge(leg) } else { :towing }
-  driver.activity = :busy(task, state.now + minutes_towing)
+  edge = if driver.activity is :at_edge(leg) { some(leg) } else { none }
+  driver.activity = :busy(:towing(edge), state.now + minutes_towing)
   state.drivers.put(name, driver)
   state.news.broadcast(
     "{name} is towing {rescued} out of the lake at {driver.place.title}.",
