@@ -33,7 +33,7 @@ pub fn tick(edit state: State, edit rng: Rng) {
   }
 
   claim every name: Text {
-    drivers.is_left_in_place((old state.drivers).row(name), state.drivers.row(name), false)
+    drivers.tow_leaves_van_alone((old state.drivers).row(name), state.drivers.row(name))
   }
 
   claim every stretch: Stretch {

@@ -184,11 +184,9 @@ pub fn perform(edit state: State, name: Str, action: Action, seed: Int) -> Text 
 
   // Nor does a tow cost the player their place or their journey, unless they type `stop`.
   claim if succeeds {
-    drivers.is_left_in_place(
-      (old state).drivers.row(name),
-      state.drivers.row(name),
-      action is :stop,
-    )
+    (was, driver) = ((old state).drivers.row(name), state.drivers.row(name))
+    drivers.tow_leaves_van_alone(was, driver)
+      or (action is :stop and drivers.has_only_stopped(was, driver))
   }
 
   // A journey is the one that the player asked for.

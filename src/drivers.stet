@@ -92,16 +92,20 @@ spec fn Driver.without_tow(self) -> Activity {
 pub spec fn Driver.is_towing(self) -> Bool { @activity is :busy(:towing(_), _) }
 
 // Whether a change that begins, carries on or ends a tow has left the van and its journey alone.
-// Only `stop` can end the guidance meanwhile.
-pub spec fn is_left_in_place(before: Driver?, after: Driver?, is_command: Bool) -> Bool {
+// It's true of any other change to a driver.
+pub spec fn tow_leaves_van_alone(before: Driver?, after: Driver?) -> Bool {
   was = before else return true
   driver = after else return false
   if not was.is_towing() and not driver.is_towing() { return true }
-  has_stopped = is_command and driver == Driver { ..was, destination: none }
   driver.place == was.place
     and driver.without_tow() == was.without_tow()
     and driver.parcel == was.parcel
-    and (driver.destination == was.destination or has_stopped)
+    and driver.destination == was.destination
+}
+
+// Whether the guidance has ended and nothing else has changed, as after `stop`.
+pub spec fn has_only_stopped(before: Driver?, after: Driver?) -> Bool {
+  before is some(was) and after == Driver { ..was, destination: none }
 }
 
 pub fn Task.description(self) -> Text {

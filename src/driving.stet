@@ -311,7 +311,7 @@ pub fn advance(edit state: State) {
 
   // A van whose tow has ended waits where it was.
   claim every name: Text {
-    drivers.is_left_in_place((old state.drivers).row(name), state.drivers.row(name), false)
+    drivers.tow_leaves_van_alone((old state.drivers).row(name), state.drivers.row(name))
   }
 
   due = due_tasks(state)

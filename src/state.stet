@@ -68,10 +68,12 @@ pub State is saved_state.Stored {
       // Money only moves for a parcel, a tow, the truck or a reward, and by just the right amount.
       proved require every name: Text { after.is_fair_to(name, before) }
 
-      // A tow leaves the van's place and its journey as they were.
+      // A tow leaves the van's place and its journey as they were, though its driver may type
+      // `stop` between two minutes.
       proved require every name: Text {
-        is_command = after.now == before.now
-        drivers.is_left_in_place(before.drivers.row(name), after.drivers.row(name), is_command)
+        (was, driver) = (before.drivers.row(name), after.drivers.row(name))
+        drivers.tow_leaves_van_alone(was, driver)
+          or (after.now == before.now and drivers.has_only_stopped(was, driver))
       }
 
       // A name's key is never replaced or dropped, so nobody else can take the name over.
