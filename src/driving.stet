@@ -105,7 +105,7 @@ pub fn stop(edit state: State, name: Str) -> Text {
   var driver = state.driver(name)
   driver.destination = none
   state.drivers.put(name, driver)
-  "VOICE: Guidance has ended."
+  speech.guidance_ended
 }
 
 // Whether the driver has just turned onto a shortest believed route, and is driving it if it's dry.
@@ -136,7 +136,7 @@ fn obey_voice(state: State, roads: [Stretch], edit driver: Driver, to: Place) ->
   route = state.voice.route_over(roads, driver.place, to, state.now) else return speech.no_route(to)
   leg = route.legs.first() else {
     driver.destination = none
-    return "VOICE: You have reached your destination."
+    return speech.destination_reached
   }
 
   "{speech.instruction(leg)}\n{set_off(state, edit driver, leg)}"

@@ -7,12 +7,12 @@ import ./voice { Testimony, Voice }
 // The rest are summed up on one line.
 const witnesses_listed = 12
 
-table deed(finding: Finding) -> Str {
+table deed(finding: Finding) -> Str? {
   :said_open   => "reported it open"
   :said_closed => "reported it closed"
   :got_through => "drove it"
   :sank        => "sank on it"
-  :retracted   => "retracted a report made"
+  :retracted   => none
 }
 
 fn signed(weight: Int) -> Text {
@@ -25,7 +25,8 @@ pub fn record_of(voice: Voice, name: Str) -> Text {
 }
 
 fn testimony_line(voice: Voice, testimony: Testimony, now: Minute) -> Text {
-  what = "{deed(testimony.report.finding)} {now - testimony.report.at} min ago"
+  did = deed(testimony.report.finding) else panic("a retracted report weighs 0, so it isn't listed")
+  what = "{did} {now - testimony.report.at} min ago"
   match testimony.witness {
     :driver(name) => "{signed(testimony.weight)}  {name} {what} ({record_of(voice, name)})"
     :motorists => "{signed(testimony.weight)}  the motorists {what} (one witness, trust {voice.trust(:motorists)})"
@@ -34,9 +35,10 @@ fn testimony_line(voice: Voice, testimony: Testimony, now: Minute) -> Text {
 
 pub fn why(voice: Voice, stretch: Stretch, now: Minute) -> Text {
   case = voice.case_for(stretch, now)
-  verdict = if case.is_convincing() { "There is a road" } else { "There is no road" }
-  var lines: List<Text> = ["VOICE: {verdict} between {stretch.a.title} and {stretch.b.title}."]
+  belief = if case.is_convincing() { "There is a road" } else { "There is no road" }
+  var lines: List<Text> = ["VOICE: {belief} between {stretch.a.title} and {stretch.b.title}."]
 
+  // Evidence that has faded weighs 0, and so does a retracted report, so this leaves both out.
   heard = case.testimony.filter(one => one.weight != 0).sorted_by(one => -one.weight.abs())
   for one in heard.first_items(witnesses_listed) { lines.push(testimony_line(voice, one, now)) }
   if heard.size > witnesses_listed {
@@ -69,6 +71,12 @@ pub fn acknowledge_retraction(voice: Voice, stretch: Stretch, now: Minute) -> Te
   "VOICE: Withdrawn. I have {stretch.label()} as {opinion}."
 }
 
+pub fn verdict(voice: Voice, name: Str, stretch: Stretch, was_right: Bool) -> Text {
+  fate = if was_right { "was borne out" } else { "was contradicted" }
+  trust = voice.record(name).trust()
+  "VOICE: Your evidence on {stretch.label()} {fate}. My trust in you is {trust}."
+}
+
 pub fn change_of_mind(stretch: Stretch, believes: Bool) -> Text {
   ends = "between {stretch.a.title} and {stretch.b.title}"
   if believes {
@@ -82,6 +90,10 @@ pub fn instruction(leg: Leg) -> Text {
   road = leg.stretch.survey_name else "the unnamed road"
   "VOICE: Continue on {road} for {leg.stretch.km} km, to {leg.to().title}."
 }
+
+pub const destination_reached = "VOICE: You have reached your destination."
+
+pub const guidance_ended = "VOICE: Guidance has ended."
 
 pub fn no_route(to: Place) -> Text { "VOICE: I know of no way to {to.title} from here." }
 

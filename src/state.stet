@@ -10,6 +10,7 @@ import ./inspection { Inspection }
 import ./lessons
 import ./motorists { Motorist }
 import ./news { News }
+import ./speech
 import ./splashes { Splashes }
 import ./terrain { Terrain }
 import ./voice { Voice }
@@ -223,12 +224,6 @@ pub fn State.record_complaint(edit self, stretch: Stretch, splash: Minute) {
 
 fn State.tell_verdicts(edit self, stretch: Stretch, verdicts: [(Text, Bool)]) {
   for (name, was_right) in verdicts {
-    verdict = if was_right { "was borne out" } else { "was contradicted" }
-    trust = @voice.record(name).trust()
-    @news.tell(
-      name,
-      "VOICE: Your evidence on {stretch.label()} {verdict}. My trust in you is {trust}.",
-      @now,
-    )
+    @news.tell(name, speech.verdict(@voice, name, stretch, was_right), @now)
   }
 }
