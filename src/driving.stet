@@ -248,7 +248,7 @@ pub fn report(edit state: State, name: Str, to: Place, is_open: Bool) -> Text {
 
   stretch = way_out(free_driver(state, name).place, to).stretch
   state.voice.hear(:driver(name), stretch, is_open, state.now)
-  proof state.heard_one_report(old state, name, stretch, is_open)
+  proof is_one_report(old state, state, name, stretch, is_open)
   speech.acknowledge(state.voice, stretch, is_open, state.now)
 }
 
@@ -275,7 +275,23 @@ pub fn retract(edit state: State, name: Str, to: Place) -> Text {
     fail refuse("You have no report on {stretch.label()} to retract.")
   }
 
+  proof is_one_retraction(old state, state, name, stretch)
   speech.acknowledge_retraction(state.voice, stretch, state.now)
+}
+
+// The rules in state.stet only say that some driver spoke of some stretch. These two lemmas tell
+// the prover which, since its own search for them is slow and may give up.
+proof fn is_one_report(before: State, after: State, name: Text, stretch: Stretch, is_open: Bool) {
+  require before.is_free_beside(name, stretch)
+  require lessons.explain([:report(name, stretch, is_open)], before.voice, after.voice, after.now)
+  claim after.has_one_report_since(before)
+}
+
+proof fn is_one_retraction(before: State, after: State, name: Text, stretch: Stretch) {
+  require before.is_free_beside(name, stretch)
+  require before.voice.dossier(stretch).can_retract(name, after.now)
+  require lessons.explain([:retraction(name, stretch)], before.voice, after.voice, after.now)
+  claim after.has_one_retraction_since(before)
 }
 
 // Ends each task whose time is up, and then guides the drivers who have arrived somewhere.

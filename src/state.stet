@@ -1,4 +1,4 @@
-// The whole world, as it's saved.
+// The whole world, as it's saved, and the rules that every change to it keeps.
 import sha256
 import server/saved_state
 import server/store
@@ -35,6 +35,8 @@ pub data State {
 pub State is store.Tables
 
 pub const database = saved_state.Database<State>.new()
+
+// ## The rules of every change
 
 pub State is saved_state.Stored {
   fn rules(before: State, after: State, edit tx: saved_state.Tx) {
@@ -86,6 +88,8 @@ pub State is saved_state.Stored {
   }
 }
 
+// ## The terms that those rules use
+
 // Whether a minute has passed, in which the voice has learned just of the journeys that ended.
 pub spec fn State.is_a_minute_after(self, before: State) -> Bool {
   @now == before.now + 1
@@ -97,41 +101,31 @@ pub spec fn State.is_a_minute_after(self, before: State) -> Bool {
     )
 }
 
+// Whether this driver isn't busy, and is at one end of the stretch.
+pub spec fn State.is_free_beside(self, name: Text, stretch: Stretch) -> Bool {
+  @drivers.row(name) is some(driver)
+    and driver.activity is not :busy(_, _)
+    and (stretch.a == driver.place or stretch.b == driver.place)
+}
+
 // Whether the voice has heard one report, from a driver who stood at one end of the stretch.
 pub spec fn State.has_one_report_since(self, before: State) -> Bool {
   any name: Text, stretch: Stretch, is_open: Bool {
-    before.drivers.row(name) is some(driver)
-      and driver.activity is not :busy(_, _)
-      and (stretch.a == driver.place or stretch.b == driver.place)
+    before.is_free_beside(name, stretch)
       and lessons.explain([:report(name, stretch, is_open)], before.voice, @voice, @now)
   }
-}
-
-pub proof fn State.heard_one_report(
-  self,
-  before: State,
-  name: Text,
-  stretch: Stretch,
-  is_open: Bool,
-) {
-  require before.drivers.row(name) is some(driver)
-    and driver.activity is not :busy(_, _)
-    and (stretch.a == driver.place or stretch.b == driver.place)
-  require lessons.explain([:report(name, stretch, is_open)], before.voice, @voice, @now)
-  claim @has_one_report_since(before)
 }
 
 // Whether a driver who stood at one end of a stretch has retracted their report on it.
 pub spec fn State.has_one_retraction_since(self, before: State) -> Bool {
   any name: Text, stretch: Stretch {
-    before.drivers.row(name) is some(driver)
-      and driver.activity is not :busy(_, _)
-      and (stretch.a == driver.place or stretch.b == driver.place)
+    before.is_free_beside(name, stretch)
       and before.voice.dossier(stretch).can_retract(name, @now)
       and lessons.explain([:retraction(name, stretch)], before.voice, @voice, @now)
   }
 }
 
+// Whether the voice has learned just what the tow of one motorist would bring it.
 pub spec fn State.has_one_complaint_since(self, before: State) -> Bool {
   any motorist in before.motorists {
     lessons.explain(lessons.of_rescue(motorist, before.splashes, @now), before.voice, @voice, @now)
@@ -171,6 +165,8 @@ spec fn State.is_fair_to(self, name: Text, before: State) -> Bool {
     and driver.activity is :busy(:fording(_), _)
   driver.cash == was.cash + rewards or (@now == before.now and (has_towed or has_hired_truck))
 }
+
+// ## Reading and changing the world
 
 pub fn State.sign_up(edit self, name: Name, key: Str) {
   claim if succeeds {
