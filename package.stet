@@ -16,10 +16,11 @@ limits src/main.stet
   only src/talk may use src/accounts.Accounts.accepts
 
   // A connection can't go around commands.perform, whose name is proved to have signed in.
-  only src/commands, src/clock, src/towing may use src/driving.stet
+  only src/commands, src/clock may use src/driving.stet
+  only src/commands may use src/jobs.stet, src/reporting.stet
   only src/commands, src/views may use src/towing.stet
-  only src/driving may use src/voice.Voice.hear
-  only src/driving may use src/voice.Voice.retract
+  only src/reporting may use src/voice.Voice.hear
+  only src/reporting may use src/voice.Voice.retract
 
   // Every change has to prove the rules in src/state.stet.
   nobody may use saved_state.Tx.skip_proof

@@ -1,5 +1,6 @@
 // What everyone knows, the voice included: where the places are, how far apart, and what the old
 // survey shows. Nothing here says where the water is.
+import ./refusal { refuse }
 
 // No two places have the same initial, so one letter is enough to name one.
 pub table Place | title: Str {
@@ -87,6 +88,16 @@ pub fn leg_between(from: Place, to: Place) -> Leg? {
   claim (result is none) == every stretch: Stretch { not stretch.joins(from, to) }
 
   legs_from(from).first_where(leg => leg.to() == to)
+}
+
+// Like `leg_between`, but refuses the command if the places aren't neighbors.
+pub fn way_out(from: Place, to: Place) -> Leg {
+  claim if succeeds {
+    leg_between(from, to) == result and result.stretch.joins(from, to)
+  }
+
+  if from == to { fail refuse("You're at {to.title} already.") }
+  leg_between(from, to) else fail refuse("There's no direct way from {from.title} to {to.title}.")
 }
 
 test "a place is found by its initial, and by no other word" {

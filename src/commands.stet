@@ -4,8 +4,10 @@ import ./atlas { Place }
 import ./county
 import ./drivers
 import ./driving
+import ./jobs
 import ./lessons
 import ./refusal { refuse }
+import ./reporting
 import ./speech
 import ./state { State }
 import ./towing
@@ -207,9 +209,9 @@ pub fn perform(edit state: State, name: Str, action: Action, seed: Int) -> Text 
     :stop => driving.stop(edit state, name)
     :ford(to) => driving.ford(edit state, name, to)
     :continue_ahead => driving.continue_ahead(edit state, name)
-    :job => driving.take_job(edit state, name, edit rng)
+    :job => jobs.take_job(edit state, name, edit rng)
     :tow => towing.tow(edit state, name)
-    :report(to, is_open) => driving.report(edit state, name, to, is_open)
-    :retract(to) => driving.retract(edit state, name, to)
+    :report(to, is_open) => reporting.report(edit state, name, to, is_open)
+    :retract(to) => reporting.retract(edit state, name, to)
   }
 }

@@ -1,10 +1,8 @@
 // Players' journeys. Each one is settled against the real terrain, and the voice is only told how
 // it ended.
-import random { Rng }
 import ./atlas { Leg, Place, Stretch }
 import ./drivers { Driver, Task }
 import ./lessons
-import ./parcels
 import ./refusal { refuse }
 import ./speech
 import ./state { State }
@@ -15,26 +13,6 @@ pub const truck_hire = 15
 const minutes_per_km_afloat = 2
 
 const minutes_sunk = 12
-
-// Returns a driver who is free to start something.
-pub fn free_driver(state: State, name: Str) -> Driver {
-  driver = state.driver(name)
-  if driver.activity is :busy(task, until) {
-    fail refuse("You're {task.description()}, with {until - state.now} min to go.")
-  }
-
-  driver
-}
-
-pub fn way_out(from: Place, to: Place) -> Leg {
-  claim if succeeds {
-    atlas.leg_between(from, to) == result and result.stretch.joins(from, to)
-  }
-
-  if from == to { fail refuse("You're at {to.title} already.") }
-  atlas.leg_between(from, to)
-    else fail refuse("There's no direct way from {from.title} to {to.title}.")
-}
 
 // Whether the driver has just turned onto this leg, and is driving it if it's dry.
 spec fn has_set_off(driver: Driver, leg: Leg, state: State) -> Bool {
@@ -54,24 +32,11 @@ pub fn drive(edit state: State, name: Str, to: Place) -> Text {
     }
   }
 
-  var driver = free_driver(state, name)
+  var driver = state.free_driver(name)
   driver.destination = none
-  reply = set_off(state, edit driver, way_out(driver.place, to))
+  reply = set_off(state, edit driver, atlas.way_out(driver.place, to))
   state.drivers.put(name, driver)
   reply
-}
-
-pub fn take_job(edit state: State, name: Str, edit rng: Rng) -> Text {
-  var driver = free_driver(state, name)
-  if driver.parcel is some(parcel) {
-    fail refuse("You already have {parcel.description(state.now)}.")
-  }
-
-  parcel = parcels.offer(driver.place, state.now, edit rng)
-  driver.parcel = parcel
-  driver.destination = none
-  state.drivers.put(name, driver)
-  "You load {parcel.description(state.now)}. Type `go` to let the voice take you."
 }
 
 // With no place given, this resumes the last journey, or else heads for the parcel's address.
@@ -91,7 +56,7 @@ pub fn go(edit state: State, name: Str, place: Place?) -> Text {
       and is_obeying(driver, to, state)
   }
 
-  var driver = free_driver(state, name)
+  var driver = state.free_driver(name)
   to = place else driver.destination else driver.parcel?.to else fail refuse("Go where?")
   if to == driver.place { fail refuse("You're at {to.title} already.") }
   driver.activity = :parked
@@ -176,9 +141,9 @@ pub fn ford(edit state: State, name: Str, place: Place?) -> Text {
       and (was.cash >= 15 or has_no_dry_way_out(state, was.place))
   }
 
-  var driver = free_driver(state, name)
+  var driver = state.free_driver(name)
   leg = match (place, driver.activity) {
-    (some(to), _) => way_out(driver.place, to)
+    (some(to), _) => atlas.way_out(driver.place, to)
     (none, :at_edge(ahead)) => ahead
     else => fail refuse("Ford to where?")
   }
@@ -215,7 +180,7 @@ pub fn continue_ahead(edit state: State, name: Str) -> Text {
     fails
   }
 
-  var driver = free_driver(state, name)
+  var driver = state.free_driver(name)
   :at_edge(leg) = driver.activity else fail refuse("You aren't at the water's edge.")
   reply = if state.terrain.is_dry(leg.stretch) {
     "The water has gone down. {set_off(state, edit driver, leg)}"
@@ -226,72 +191,6 @@ pub fn continue_ahead(edit state: State, name: Str) -> Text {
 
   state.drivers.put(name, driver)
   reply
-}
-
-// A driver has to be at one end of the stretch, but needn't tell the truth.
-pub fn report(edit state: State, name: Str, to: Place, is_open: Bool) -> Text {
-  claim succeeds
-    == ((old state).drivers.row(name) is some(driver)
-      and driver.activity is not :busy(_, _)
-      and atlas.leg_between(driver.place, to) is not none)
-  claim if succeeds { state.has_one_report_since(old state) }
-  claim if succeeds {
-    (old state).drivers.row(name) is some(driver)
-      and atlas.leg_between(driver.place, to) is some(leg)
-      and lessons.explain(
-        [:report(name, leg.stretch, is_open)],
-        old state.voice,
-        state.voice,
-        state.now,
-      )
-  }
-
-  stretch = way_out(free_driver(state, name).place, to).stretch
-  state.voice.hear(:driver(name), stretch, is_open, state.now)
-  proof is_one_report(old state, state, name, stretch, is_open)
-  speech.acknowledge(state.voice, stretch, is_open, state.now)
-}
-
-pub fn retract(edit state: State, name: Str, to: Place) -> Text {
-  // Whether it's accepted, what it does and what the voice answers are all fixed without the water.
-  claim succeeds
-    == ((old state).drivers.row(name) is some(driver)
-      and driver.activity is not :busy(_, _)
-      and atlas.leg_between(driver.place, to) is some(leg)
-      and (old state.voice).dossier(leg.stretch).can_retract(name, state.now))
-  claim if succeeds { state.has_one_retraction_since(old state) }
-  claim if succeeds {
-    (old state).drivers.row(name) is some(driver)
-      and atlas.leg_between(driver.place, to) is some(leg)
-      and lessons.explain([:retraction(name, leg.stretch)], old state.voice, state.voice, state.now)
-      and result == speech.acknowledge_retraction(state.voice, leg.stretch, state.now)
-  }
-
-  // It's free, and takes no time.
-  claim identical(state, State { ..old state, voice: state.voice })
-
-  stretch = way_out(free_driver(state, name).place, to).stretch
-  if not state.voice.retract(name, stretch, state.now) {
-    fail refuse("You have no report on {stretch.label()} to retract.")
-  }
-
-  proof is_one_retraction(old state, state, name, stretch)
-  speech.acknowledge_retraction(state.voice, stretch, state.now)
-}
-
-// The rules in state.stet only say that some driver spoke of some stretch. These two lemmas tell
-// the prover which, since its own search for them is slow and may give up.
-proof fn is_one_report(before: State, after: State, name: Text, stretch: Stretch, is_open: Bool) {
-  require before.is_free_beside(name, stretch)
-  require lessons.explain([:report(name, stretch, is_open)], before.voice, after.voice, after.now)
-  claim after.has_one_report_since(before)
-}
-
-proof fn is_one_retraction(before: State, after: State, name: Text, stretch: Stretch) {
-  require before.is_free_beside(name, stretch)
-  require before.voice.dossier(stretch).can_retract(name, after.now)
-  require lessons.explain([:retraction(name, stretch)], before.voice, after.voice, after.now)
-  claim after.has_one_retraction_since(before)
 }
 
 // Ends each task whose time is up, and then guides the drivers who have arrived somewhere.

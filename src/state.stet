@@ -10,6 +10,7 @@ import ./inspection { Inspection }
 import ./lessons
 import ./motorists { Motorist }
 import ./news { News }
+import ./refusal { refuse }
 import ./speech
 import ./splashes { Splashes }
 import ./terrain { Terrain }
@@ -179,6 +180,16 @@ pub fn State.sign_up(edit self, name: Name, key: Str) {
 
 pub fn State.driver(self, name: Str) -> Driver {
   @drivers.get(name) else panic("a driver is added at sign-up, and never removed")
+}
+
+// Returns a driver who is free to start something.
+pub fn State.free_driver(self, name: Str) -> Driver {
+  driver = @driver(name)
+  if driver.activity is :busy(task, until) {
+    fail refuse("You're {task.description()}, with {until - @now} min to go.")
+  }
+
+  driver
 }
 
 // Shows the voice a journey, and tells each driver whose report it bears out or contradicts.

@@ -1,6 +1,5 @@
 // Pulling motorists out of the lake, for a fee.
 import ./atlas { Place }
-import ./driving
 import ./lessons
 import ./motorists { Motorist }
 import ./refusal { refuse }
@@ -43,7 +42,7 @@ pub fn tow(edit state: State, name: Str) -> Text {
 
   claim if succeeds { state.has_one_complaint_since(old state) }
 
-  var driver = driving.free_driver(state, name)
+  var driver = state.free_driver(name)
   at = state.motorists.find_where(motorist => is_within_reach(motorist, driver.place))
     else fail refuse("Nobody needs a tow near {driver.place.title}. `stranded` lists who does.")
   rescued = copy state.motorists[at].name
