@@ -16,7 +16,9 @@ limits src/main.stet
   only src/talk may use src/accounts.Accounts.accepts
 
   // A connection can't go around commands.perform, whose name is proved to have signed in.
-  only src/commands, src/clock may use src/driving.stet
+  only src/commands may use src/driving.stet except src/driving.obey_voice
+  only src/arrivals may use src/driving.obey_voice
+  only src/clock may use src/arrivals.stet
   only src/commands may use src/jobs.stet, src/reporting.stet
   only src/commands, src/views may use src/towing.stet
   only src/reporting may use src/voice.Voice.hear

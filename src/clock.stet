@@ -2,10 +2,10 @@
 import random { Rng }
 import tasks
 import server/rules
+import ./arrivals
 import ./atlas { Stretch }
 import ./county
 import ./drivers
-import ./driving
 import ./lessons
 import ./speech
 import ./state { database, State }
@@ -50,7 +50,7 @@ pub fn tick(edit state: State, edit rng: Rng) {
   spec of_crowd = lessons.of_motorists(state.motorists, state.splashes, state.now)
   earlier = copy state.terrain
   state.terrain.advance(state.now, edit rng)
-  driving.advance(edit state)
+  arrivals.advance(edit state)
   spec after_drivers = state.voice
   traffic.advance(edit state, edit rng)
   proof lessons.one_after_another(
