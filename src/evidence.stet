@@ -5,11 +5,18 @@ import ./atlas { Km }
 // Game time, counted from when the world began.
 pub type Minute = Size
 
-// A report loses weight steadily, and is worth nothing once it's this old.
-pub const report_lifetime = 360
+// Evidence loses weight steadily, and is worth nothing once it's this old.
+pub const evidence_lifetime = 360
 
-// A report is only checked against journeys made this soon after it, since roads do change.
-pub const checking_period = 60
+// Roads do change, so a journey only checks evidence that's newer than this, and a complaint only
+// bears out such evidence.
+const minutes_checkable = 60
+
+// A splash is blamed on evidence of an open road that was newer than this at the time.
+const minutes_blamable = 60
+
+// After a verdict on a driver, nothing checks them on that stretch for this long.
+const minutes_between_checks = 60
 
 // A report of closed is a warning, unless the driver's last warning there is more recent than this.
 const minutes_between_warnings = 60
@@ -87,7 +94,11 @@ pub fn weight(trust: Trust, at: Minute, now: Minute) -> Int {
   }
 
   age = now - at
-  if 0 <= age < report_lifetime { trust * (report_lifetime - age) / report_lifetime } else { 0 }
+  if 0 <= age < evidence_lifetime {
+    trust * (evidence_lifetime - age) / evidence_lifetime
+  } else {
+    0
+  }
 }
 
 // An older report never outweighs a newer one from a witness whose record is as good.
@@ -160,7 +171,7 @@ pub spec fn Dossier.can_retract(self, name: Text, now: Minute) -> Bool {
 pub fn Dossier.retract(edit self, name: Str, now: Minute) -> Bool {
   edit report = @reports.get(:driver(name)) else return false
   if report.finding is not :said_open | :said_closed { return false }
-  if now - report.at >= report_lifetime { return false }
+  if now - report.at >= evidence_lifetime { return false }
   report.finding = :retracted
   true
 }
@@ -185,7 +196,7 @@ pub fn Dossier.file_splash(edit self, splash: Minute, km: Km) {
 // arrive before the motorists move, and what drivers type comes afterward.
 fn Report.vouches_at(self, splash: Minute) -> Bool {
   came_first = @at < splash or (@at == splash and @finding.is_journey)
-  @finding.is_open == true and came_first and splash - @at < checking_period
+  @finding.is_open == true and came_first and splash - @at < minutes_blamable
 }
 
 pub spec fn Dossier.was_vouching(self, name: Text, splash: Minute) -> Bool {
@@ -225,8 +236,8 @@ fn Report.is_spared(self, km: Km, now: Minute) -> Bool {
 
 // Whether the outcome bears out this driver's report, or none if it doesn't check them.
 fn Report.judge(self, name: Str, outcome: Outcome, now: Minute) -> Bool? {
-  if @checked_at is some(at) and now - at < checking_period { return none }
-  is_recent = now - @at < checking_period
+  if @checked_at is some(at) and now - at < minutes_between_checks { return none }
+  is_recent = now - @at < minutes_checkable
   match outcome {
     :journey(:driver(traveler), _, _) if traveler == name => none
     :journey(_, true, km) if @is_spared(km, now) => none
@@ -340,5 +351,5 @@ pub fn Dossier.forget_faded(edit self, now: Minute) {
   claim every witness: Witness { @reports.get(witness) == (old self).unfaded(witness, now) }
   claim @is_rest_of(old self, now)
 
-  @reports.retain((_, report) => now - report.at < report_lifetime)
+  @reports.retain((_, report) => now - report.at < evidence_lifetime)
 }

@@ -1,6 +1,6 @@
 // Who shares a reward, and what each of them gets.
 import ./atlas { Stretch }
-import ./evidence { Dossier, Minute, Report, report_lifetime, Witness }
+import ./evidence { Dossier, Minute, Report, evidence_lifetime, Witness }
 import ./voice { Voice }
 
 pub data Share { name: Text, dollars: Size }
@@ -40,7 +40,7 @@ fn Settlement.sharers(self, dossier: Dossier) -> List<Text> {
     }
 
     // The voice only forgets on the hour, so a report that's on file may be too old.
-    is_timely = report.at >= @posted and @now - report.at < report_lifetime
+    is_timely = report.at >= @posted and @now - report.at < evidence_lifetime
     if witness is :driver(name) and is_timely and report.finding.is_open == @is_dry {
       names.push(name)
     }
