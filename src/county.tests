@@ -217,7 +217,7 @@ test "evidence that's six hours old earns nothing, though it's still on file" {
   report_at(edit state, 121, "bo", "pub open")
   report_at(edit state, minute - 1, "bo", "pub closed")
   pass(edit state, 1)
-  expect state.voice.dossier(:village_pub).reports.has(:driver("ann"))
+  expect state.voice.dossier(:village_pub).entries.has(:driver("ann"))
   expect gains(state) == expected
 }
 

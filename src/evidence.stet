@@ -1,4 +1,5 @@
-// Reports, the witnesses who make them, and how much each one weighs.
+// Evidence, the witnesses who give it, and how much it weighs. Evidence is a report, a journey or a
+// sinking, and a report is just what a driver's `report` command makes.
 import server/store
 import ./atlas { Km }
 
@@ -34,8 +35,14 @@ pub table Finding | is_open: Bool? | is_journey: Bool {
   retracted       | none           | false
 }
 
-// The times of the witness's last check and last warning outlast the report that they were about.
-pub data Report { finding: Finding, at: Minute, checked_at: Minute?, warned_at: Minute? = none }
+// What's on file for one witness on one stretch. New evidence replaces the first two fields, and
+// the other two outlast it.
+pub data Entry {
+  finding: Finding,           // their latest evidence, or that they've retracted it
+  at: Minute,                 // when they gave that evidence
+  checked_at: Minute?,        // their last verdict here
+  warned_at: Minute? = none,  // their last warning here
+}
 
 // ## Records
 
@@ -43,7 +50,7 @@ pub type Trust = Int where 5 <= it <= 100
 
 const remembered_checks = 10
 
-// Whether each of a driver's latest checked reports was borne out, oldest first.
+// Whether each of a driver's latest checks bore them out, oldest first.
 pub type Record { checks: List<Bool> = [] } where checks.size <= remembered_checks
 
 pub Record is store.Row
@@ -101,7 +108,7 @@ pub fn weight(trust: Trust, at: Minute, now: Minute) -> Int {
   }
 }
 
-// An older report never outweighs a newer one from a witness whose record is as good.
+// Older evidence never outweighs newer evidence from a witness whose record is as good.
 pub proof fn age_and_record_count(
   low: Trust,
   high: Trust,
@@ -113,26 +120,26 @@ pub proof fn age_and_record_count(
   claim weight(low, older, now) <= weight(high, newer, now)
 }
 
-// ## The reports about one stretch
+// ## The evidence on one stretch
 
-// Only each witness's latest report is kept, which is why repeating one adds nothing.
-pub type Dossier { pub readonly reports: Map<Witness, Report> = Map() }
+// Each witness has one entry, which is why repeating a report or a journey adds nothing.
+pub type Dossier { pub readonly entries: Map<Witness, Entry> = Map() }
 
-pub Dossier is store.Row
+pub Dossier is store.Row { entries as "reports" }
 
 pub fn Dossier.new() -> Dossier { Dossier {} }
 
 pub spec fn Dossier.story_of(self, witness: Witness) -> (Finding, Minute)? {
-  report = try @reports.get(witness)
-  (report.finding, report.at)
+  entry = try @entries.get(witness)
+  (entry.finding, entry.at)
 }
 
 pub spec fn Dossier.last_check_of(self, witness: Witness) -> Minute? {
-  (try @reports.get(witness)).checked_at
+  (try @entries.get(witness)).checked_at
 }
 
 pub spec fn Dossier.last_warning_of(self, witness: Witness) -> Minute? {
-  (try @reports.get(witness)).warned_at
+  (try @entries.get(witness)).warned_at
 }
 
 // When a driver's last warning was, once they've reported the stretch closed at `now`.
@@ -141,7 +148,7 @@ pub spec fn latest_warning(earlier: Minute?, now: Minute) -> Minute {
 }
 
 pub fn Dossier.file(edit self, witness: Witness, finding: Finding, at: Minute) {
-  claim @reports.get(witness) is some(report) and report.finding == finding and report.at == at
+  claim @entries.get(witness) is some(entry) and entry.finding == finding and entry.at == at
   claim @last_check_of(witness) == (old self).last_check_of(witness)
   claim if finding is :said_closed {
     @last_warning_of(witness) == latest_warning((old self).last_warning_of(witness), at)
@@ -150,41 +157,41 @@ pub fn Dossier.file(edit self, witness: Witness, finding: Finding, at: Minute) {
   }
 
   claim every other: Witness {
-    other == witness or @reports.get(other) == (old @reports).get(other)
+    other == witness or @entries.get(other) == (old @entries).get(other)
   }
 
   // Both times are kept, or repeating a report would get it checked again, or spared again.
-  checked_at = @reports.get(witness)?.checked_at
-  var warned_at = @reports.get(witness)?.warned_at
+  checked_at = @entries.get(witness)?.checked_at
+  var warned_at = @entries.get(witness)?.warned_at
   has_just_warned = warned_at is some(last) and at - last < minutes_between_warnings
   if finding is :said_closed and not has_just_warned { warned_at = at }
-  @reports[witness] = Report { finding, at, checked_at, warned_at }
+  @entries[witness] = Entry { finding, at, checked_at, warned_at }
 }
 
 pub spec fn Dossier.can_retract(self, name: Text, now: Minute) -> Bool {
   @story_of(:driver(name)) is some((:said_open | :said_closed, at)) and now < at + 360
 }
 
-// Returns false if the driver has no report here to retract. A retracted one stays on file until
-// it would have faded, or its driver could escape a complaint, or have two checks or two warnings
+// Returns false if the driver has no report here to retract. The entry stays on file until it
+// would have faded, or its driver could escape a complaint, or have two checks or two warnings
 // in an hour.
 pub fn Dossier.retract(edit self, name: Str, now: Minute) -> Bool {
-  edit report = @reports.get(:driver(name)) else return false
-  if report.finding is not :said_open | :said_closed { return false }
-  if now - report.at >= evidence_lifetime { return false }
-  report.finding = :retracted
+  edit entry = @entries.get(:driver(name)) else return false
+  if entry.finding is not :said_open | :said_closed { return false }
+  if now - entry.at >= evidence_lifetime { return false }
+  entry.finding = :retracted
   true
 }
 
-// Whether the motorist who gave this report set off, or went in, after the splash.
-pub spec fn Report.began_after(self, splash: Minute, km: Km) -> Bool {
+// Whether the motorist who gave this evidence set off, or went in, after the splash.
+pub spec fn Entry.began_after(self, splash: Minute, km: Km) -> Bool {
   @at > splash + if @finding is :got_through { km } else { 0 }
 }
 
 // Files a motorist's sinking on a stretch of this length, unless the motorists' evidence is from
 // one who set off or went in later. They cover a kilometer a minute.
 pub fn Dossier.file_splash(edit self, splash: Minute, km: Km) {
-  if @reports.get(:motorists) is some(held) {
+  if @entries.get(:motorists) is some(held) {
     began = if held.finding is :got_through { held.at - km } else { held.at }
     if began > splash { return }
   }
@@ -192,9 +199,9 @@ pub fn Dossier.file_splash(edit self, splash: Minute, km: Km) {
   @file(:motorists, :sank, splash)
 }
 
-// Whether this report said open at a splash, and was under an hour old. In each minute the vans
+// Whether this evidence said open at a splash, and was under an hour old. In each minute the vans
 // arrive before the motorists move, and what drivers type comes afterward.
-fn Report.vouches_at(self, splash: Minute) -> Bool {
+fn Entry.vouches_at(self, splash: Minute) -> Bool {
   came_first = @at < splash or (@at == splash and @finding.is_journey)
   @finding.is_open == true and came_first and splash - @at < minutes_blamable
 }
@@ -207,35 +214,35 @@ pub spec fn Dossier.was_vouching(self, name: Text, splash: Minute) -> Bool {
   }
 }
 
-// The drivers on whose word a motorist went in at `splash`, going by the reports on file.
+// The drivers on whose word a motorist went in at `splash`, going by the evidence on file.
 pub fn Dossier.vouchers(self, splash: Minute) -> Set<Text> {
   claim every name: Text { result.has(name) == @was_vouching(name, splash) }
 
   var names = Set<Text>()
-  for witness, report in @reports {
+  for witness, entry in @entries {
     invariant every name: Text {
       names.has(name) == (not _rest.has(:driver(name)) and @was_vouching(name, splash))
     }
 
-    if witness is :driver(name) and report.vouches_at(splash) { names.add(name) }
+    if witness is :driver(name) and entry.vouches_at(splash) { names.add(name) }
   }
 
   names
 }
 
-// What the drivers' reports are checked against.
+// What the drivers' evidence is checked against.
 pub type Outcome =
   | journey(traveler: Witness, got_through: Bool, km: Km)
   | complaint(vouchers: Set<Text>)
 
 // Whether this says closed, and a van that gets through now had set off before the warning. The
 // road may have flooded behind it.
-fn Report.is_spared(self, km: Km, now: Minute) -> Bool {
+fn Entry.is_spared(self, km: Km, now: Minute) -> Bool {
   @finding is :said_closed and @warned_at is some(at) and now - at < km
 }
 
-// Whether the outcome bears out this driver's report, or none if it doesn't check them.
-fn Report.judge(self, name: Str, outcome: Outcome, now: Minute) -> Bool? {
+// Whether the outcome bears out this driver's evidence, or none if it doesn't check them.
+fn Entry.judge(self, name: Str, outcome: Outcome, now: Minute) -> Bool? {
   if @checked_at is some(at) and now - at < minutes_between_checks { return none }
   is_recent = now - @at < minutes_checkable
   match outcome {
@@ -250,7 +257,7 @@ fn Report.judge(self, name: Str, outcome: Outcome, now: Minute) -> Bool? {
 
 // Whether an outcome now bears out this witness. Only a driver is checked, and only if they haven't
 // been checked here within the hour.
-pub spec fn Report.verdict(self, witness: Witness, outcome: Outcome, now: Minute) -> Bool? {
+pub spec fn Entry.verdict(self, witness: Witness, outcome: Outcome, now: Minute) -> Bool? {
   :driver(name) = witness else return none
   if @checked_at is some(at) and now < at + 60 { return none }
   match outcome {
@@ -272,7 +279,7 @@ pub spec fn Report.verdict(self, witness: Witness, outcome: Outcome, now: Minute
 
 // A van or a motorist that arrives now set off `km` minutes ago. If that was before my warning, it
 // never contradicts my "closed". Otherwise the warning makes no difference.
-pub proof fn Report.is_judged_fairly(self, name: Text, traveler: Witness, km: Km, now: Minute) {
+pub proof fn Entry.is_judged_fairly(self, name: Text, traveler: Witness, km: Km, now: Minute) {
   require @finding is :said_closed
   claim every got_through: Bool {
     journey = Outcome.journey(traveler, got_through, km)
@@ -280,13 +287,13 @@ pub proof fn Report.is_judged_fairly(self, name: Text, traveler: Witness, km: Km
     if @warned_at is some(at) and now - km < at {
       verdict != false
     } else {
-      verdict == Report { ..self, warned_at: none }.verdict(:driver(name), journey, now)
+      verdict == Entry { ..self, warned_at: none }.verdict(:driver(name), journey, now)
     }
   }
 }
 
 pub spec fn Dossier.verdict_on(self, witness: Witness, outcome: Outcome, now: Minute) -> Bool? {
-  (try @reports.get(witness)).verdict(witness, outcome, now)
+  (try @entries.get(witness)).verdict(witness, outcome, now)
 }
 
 // Whether these are just the verdicts that the outcome calls for, once each.
@@ -303,7 +310,7 @@ pub spec fn Dossier.gives_verdicts(
 
 // Returns each driver whom the outcome checks, and whether they were borne out.
 pub fn Dossier.check_against(edit self, outcome: Outcome, now: Minute) -> List<(Text, Bool)> {
-  // Checking adds no report, and alters nobody's story, its date or their last warning.
+  // Checking adds no entry, and alters nobody's story, its date or their last warning.
   claim every witness: Witness { @story_of(witness) == (old self).story_of(witness) }
   claim every witness: Witness {
     @last_warning_of(witness) == (old self).last_warning_of(witness)
@@ -320,7 +327,7 @@ pub fn Dossier.check_against(edit self, outcome: Outcome, now: Minute) -> List<(
   }
 
   var verdicts = List<(Text, Bool)>()
-  for witness, edit report in @reports {
+  for witness, edit entry in @entries {
     invariant verdicts.all_distinct(verdict => verdict.0)
     invariant every name: Text, was_right: Bool {
       verdicts.has((name, was_right))
@@ -328,8 +335,8 @@ pub fn Dossier.check_against(edit self, outcome: Outcome, now: Minute) -> List<(
           and (old self).verdict_on(:driver(name), outcome, now) == was_right)
     }
 
-    if witness is :driver(name) and report.judge(name, outcome, now) is some(was_right) {
-      report.checked_at = now
+    if witness is :driver(name) and entry.judge(name, outcome, now) is some(was_right) {
+      entry.checked_at = now
       verdicts.push((name, was_right))
     }
   }
@@ -337,19 +344,19 @@ pub fn Dossier.check_against(edit self, outcome: Outcome, now: Minute) -> List<(
   verdicts
 }
 
-// This witness's report, unless it's six hours old.
-pub spec fn Dossier.unfaded(self, witness: Witness, now: Minute) -> Report? {
-  report = try @reports.get(witness)
-  if now < report.at + 360 { report } else { none }
+// This witness's entry, unless it's six hours old.
+pub spec fn Dossier.unfaded(self, witness: Witness, now: Minute) -> Entry? {
+  entry = try @entries.get(witness)
+  if now < entry.at + 360 { entry } else { none }
 }
 
 pub spec fn Dossier.is_rest_of(self, earlier: Dossier, now: Minute) -> Bool {
-  @reports.entry_list() == earlier.reports.entry_list().filter(entry => now < entry.value.at + 360)
+  @entries.entry_list() == earlier.entries.entry_list().filter(pair => now < pair.value.at + 360)
 }
 
 pub fn Dossier.forget_faded(edit self, now: Minute) {
-  claim every witness: Witness { @reports.get(witness) == (old self).unfaded(witness, now) }
+  claim every witness: Witness { @entries.get(witness) == (old self).unfaded(witness, now) }
   claim @is_rest_of(old self, now)
 
-  @reports.retain((_, report) => now - report.at < evidence_lifetime)
+  @entries.retain((_, entry) => now - entry.at < evidence_lifetime)
 }

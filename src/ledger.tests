@@ -198,7 +198,7 @@ fn Ledger.compare(self, state: State) {
   }
 
   for stretch in Stretch.all {
-    shown = state.voice.dossier(stretch).reports
+    shown = state.voice.dossier(stretch).entries
       .get(:motorists)
       .map(one => (one.finding.is_open, Int(one.at)))
     expect shown == latest(@entries, :motorists, stretch).map(one => (some(one.is_open), one.at))

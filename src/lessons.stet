@@ -2,7 +2,7 @@
 // terrain, and none of it runs in the game.
 import ./atlas { Stretch }
 import ./drivers { Driver, Task }
-import ./evidence { Finding, Minute, Outcome, Report, Witness }
+import ./evidence { Entry, Finding, Minute, Outcome, Witness }
 import ./motorists { Motorist }
 import ./splashes { Splashes }
 import ./voice { Voice }
@@ -16,80 +16,80 @@ pub type Lesson =
 
 // ## What a lesson does
 
-spec fn checked(held: Report?, witness: Witness, outcome: Outcome, now: Minute) -> Report? {
-  report = try held
-  if report.verdict(witness, outcome, now) is none {
-    report
+spec fn checked(held: Entry?, witness: Witness, outcome: Outcome, now: Minute) -> Entry? {
+  entry = try held
+  if entry.verdict(witness, outcome, now) is none {
+    entry
   } else {
-    Report { ..report, checked_at: now }
+    Entry { ..entry, checked_at: now }
   }
 }
 
-// What one lesson makes of this witness's report on this stretch.
+// What one lesson makes of this witness's entry on this stretch.
 spec fn revised(
-  held: Report?,
+  held: Entry?,
   witness: Witness,
   stretch: Stretch,
   lesson: Lesson,
   now: Minute,
-) -> Report? {
+) -> Entry? {
   (checked_at, warned_at) = (held?.checked_at, held?.warned_at)
   match lesson {
     :report(name, there, is_open) if there == stretch and witness == :driver(name) => {
       if is_open {
-        return Report { finding: :said_open, at: now, checked_at, warned_at }
+        return Entry { finding: :said_open, at: now, checked_at, warned_at }
       }
 
       warning = evidence.latest_warning(warned_at, now)
-      Report { finding: :said_closed, at: now, checked_at, warned_at: warning }
+      Entry { finding: :said_closed, at: now, checked_at, warned_at: warning }
     }
     :retraction(name, there) if there == stretch and witness == :driver(name) => {
-      Report { ..try held, finding: :retracted }
+      Entry { ..try held, finding: :retracted }
     }
     :journey(traveler, there, got_through) if there == stretch and witness == traveler => {
       finding: Finding = if got_through { :got_through } else { :sank }
-      Report { finding, at: now, checked_at, warned_at }
+      Entry { finding, at: now, checked_at, warned_at }
     }
     :journey(traveler, there, got_through) if there == stretch => {
       checked(held, witness, :journey(traveler, got_through, stretch.km), now)
     }
     :complaint(there, splash, _) if there == stretch and witness is :motorists => {
-      if held is some(report) and report.began_after(splash, stretch.km) { return report }
-      Report { finding: :sank, at: splash, checked_at, warned_at }
+      if held is some(entry) and entry.began_after(splash, stretch.km) { return entry }
+      Entry { finding: :sank, at: splash, checked_at, warned_at }
     }
     :complaint(there, _, vouchers) if there == stretch => {
       checked(held, witness, :complaint(vouchers), now)
     }
-    :fading if held is some(report) and now >= report.at + 360 => none
+    :fading if held is some(entry) and now >= entry.at + 360 => none
     else => held
   }
 }
 
 // Whatever I repeat, reverse or retract, my last warning is remembered for an hour, so I can't have
-// another in that time. A warning is never newer than the report that holds it.
+// another in that time. A warning is never newer than the entry that holds it.
 pub proof fn one_warning_an_hour(
-  held: Report,
+  held: Entry,
   name: Text,
   stretch: Stretch,
   lesson: Lesson,
   now: Minute,
 ) {
   require held.warned_at is some(at) and at <= held.at <= now < at + 60
-  claim revised(held, :driver(name), stretch, lesson, now) is some(report)
-    and report.warned_at == held.warned_at
-    and held.at <= report.at <= now
+  claim revised(held, :driver(name), stretch, lesson, now) is some(entry)
+    and entry.warned_at == held.warned_at
+    and held.at <= entry.at <= now
 }
 
-spec fn report_after(
+spec fn entry_after(
   lessons: [Lesson],
   voice: Voice,
   witness: Witness,
   stretch: Stretch,
   now: Minute,
-) -> Report? {
-  last = lessons.last() else return voice.dossier(stretch).reports.get(witness)
+) -> Entry? {
+  last = lessons.last() else return voice.dossier(stretch).entries.get(witness)
   revised(
-    report_after(lessons[..lessons.size - 1], voice, witness, stretch, now),
+    entry_after(lessons[..lessons.size - 1], voice, witness, stretch, now),
     witness,
     stretch,
     last,
@@ -108,17 +108,17 @@ spec fn record_after(lessons: [Lesson], voice: Voice, name: Text, now: Minute) -
     else => return checks
   }
 
-  report = report_after(earlier, voice, :driver(name), stretch, now) else return checks
-  was_right = report.verdict(:driver(name), outcome, now) else return checks
+  entry = entry_after(earlier, voice, :driver(name), stretch, now) else return checks
+  was_right = entry.verdict(:driver(name), outcome, now) else return checks
   evidence.with_latest(checks, was_right)
 }
 
-// Whether every report and record in `after` is what these lessons, in this order, make of
+// Whether every entry and record in `after` is what these lessons, in this order, make of
 // `before`.
 pub spec fn explain(lessons: [Lesson], before: Voice, after: Voice, now: Minute) -> Bool {
   (every witness: Witness, stretch: Stretch {
-    after.dossier(stretch).reports.get(witness)
-      == report_after(lessons, before, witness, stretch, now)
+    after.dossier(stretch).entries.get(witness)
+      == entry_after(lessons, before, witness, stretch, now)
   })
     and every name: Text {
       after.record(name).history() == record_after(lessons, before, name, now)
@@ -142,8 +142,8 @@ pub proof fn one_after_another(
 proof fn carries_on(first: [Lesson], second: [Lesson], before: Voice, between: Voice, now: Minute) {
   require explain(first, before, between, now)
   claim every witness: Witness, stretch: Stretch {
-    report_after(first + second, before, witness, stretch, now)
-      == report_after(second, between, witness, stretch, now)
+    entry_after(first + second, before, witness, stretch, now)
+      == entry_after(second, between, witness, stretch, now)
   }
 
   claim every name: Text {

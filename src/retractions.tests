@@ -113,7 +113,7 @@ test "a report can be retracted until it's six hours old" {
   expect play_at(edit state, 460, "bo", "retract pub") == no_report
 
   pass_until(edit state, 480)
-  expect state.voice.dossier(:village_pub).reports.is_empty()
+  expect state.voice.dossier(:village_pub).entries.is_empty()
 }
 
 test "the radio announces a retraction's change of mind in the next minute" {

@@ -1,6 +1,6 @@
 // Who shares a reward, and what each of them gets.
 import ./atlas { Stretch }
-import ./evidence { Dossier, Minute, Report, evidence_lifetime, Witness }
+import ./evidence { Dossier, Entry, evidence_lifetime, Minute, Witness }
 import ./voice { Voice }
 
 pub data Share { name: Text, dollars: Size }
@@ -8,40 +8,40 @@ pub data Share { name: Text, dollars: Size }
 // A reward as it's settled. `is_dry` is the real state of its road.
 pub data Settlement { stretch: Stretch, is_dry: Bool, posted: Minute, now: Minute }
 
-spec fn Settlement.honors(self, witness: Witness, report: Report) -> Bool {
+spec fn Settlement.honors(self, witness: Witness, entry: Entry) -> Bool {
   witness is :driver(_)
-    and report.finding.is_open == @is_dry
-    and @posted <= report.at
-    and @now < report.at + 360
+    and entry.finding.is_open == @is_dry
+    and @posted <= entry.at
+    and @now < entry.at + 360
 }
 
 // What this driver gets, or none if they don't share.
 pub spec fn Settlement.share_of(self, name: Text, voice: Voice) -> Int? {
-  reports = voice.dossier(@stretch).reports
-  if not @honors(:driver(name), try reports.get(:driver(name))) { return none }
-  voice.record(name).trust() / reports.entry_list().count(entry => @honors(entry.key, entry.value))
+  entries = voice.dossier(@stretch).entries
+  if not @honors(:driver(name), try entries.get(:driver(name))) { return none }
+  voice.record(name).trust() / entries.entry_list().count(pair => @honors(pair.key, pair.value))
 }
 
 fn Settlement.sharers(self, dossier: Dossier) -> List<Text> {
   claim result.all_distinct(name => name)
-  claim result.size == dossier.reports.entry_list().count(entry => @honors(entry.key, entry.value))
+  claim result.size == dossier.entries.entry_list().count(pair => @honors(pair.key, pair.value))
   claim every name: Text {
     result.has(name)
-      == (dossier.reports.get(:driver(name)) is some(report) and @honors(:driver(name), report))
+      == (dossier.entries.get(:driver(name)) is some(entry) and @honors(:driver(name), entry))
   }
 
   var names = List<Text>()
-  for witness, report in dossier.reports {
+  for witness, entry in dossier.entries {
     invariant every name: Text {
       names.has(name)
         == (not _rest.has(:driver(name))
-          and dossier.reports.get(:driver(name)) is some(held)
+          and dossier.entries.get(:driver(name)) is some(held)
           and @honors(:driver(name), held))
     }
 
-    // The voice only forgets on the hour, so a report that's on file may be too old.
-    is_timely = report.at >= @posted and @now - report.at < evidence_lifetime
-    if witness is :driver(name) and is_timely and report.finding.is_open == @is_dry {
+    // The voice only forgets on the hour, so evidence that's on file may be too old.
+    is_timely = entry.at >= @posted and @now - entry.at < evidence_lifetime
+    if witness is :driver(name) and is_timely and entry.finding.is_open == @is_dry {
       names.push(name)
     }
   }

@@ -25,8 +25,8 @@ pub fn record_of(voice: Voice, name: Str) -> Text {
 }
 
 fn testimony_line(voice: Voice, testimony: Testimony, now: Minute) -> Text {
-  did = deed(testimony.report.finding) else panic("a retracted report weighs 0, so it isn't listed")
-  what = "{did} {now - testimony.report.at} min ago"
+  did = deed(testimony.entry.finding) else panic("a retracted report weighs 0, so it isn't listed")
+  what = "{did} {now - testimony.entry.at} min ago"
   match testimony.witness {
     :driver(name) => "{signed(testimony.weight)}  {name} {what} ({record_of(voice, name)})"
     :motorists => "{signed(testimony.weight)}  the motorists {what} (one witness, trust {voice.trust(:motorists)})"

@@ -192,7 +192,7 @@ pub fn State.free_driver(self, name: Str) -> Driver {
   driver
 }
 
-// Shows the voice a journey, and tells each driver whose report it bears out or contradicts.
+// Shows the voice a journey, and tells each driver whose evidence it bears out or contradicts.
 pub fn State.record_journey(edit self, traveler: Witness, stretch: Stretch, got_through: Bool) {
   claim lessons.explain([:journey(traveler, stretch, got_through)], old @voice, @voice, @now)
   claim identical(self, State { ..old self, voice: @voice, news: @news })
@@ -215,8 +215,8 @@ pub fn State.record_complaint(edit self, stretch: Stretch, splash: Minute) {
     (was, record) = ((old @voice).record(name), @voice.record(name))
     if not names.has(name) {
       record.trust() >= was.trust()
-    } else if (old @voice).dossier(stretch).reports.get(:driver(name)) is some(report)
-        and (report.checked_at is not some(at) or @now >= at + 60) {
+    } else if (old @voice).dossier(stretch).entries.get(:driver(name)) is some(entry)
+        and (entry.checked_at is not some(at) or @now >= at + 60) {
       record.history() == evidence.with_latest(was.history(), false)
     } else {
       record == was

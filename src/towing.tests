@@ -43,9 +43,9 @@ test "a motorist complains once, however soon or late the tow comes" {
   _ = play(edit state, "bo", "report pub closed")
   pass(edit state, minutes)
   _ = play(edit state, "ann", "tow")
-  report = state.voice.dossier(:village_pub).reports[:motorists]
-  expect report.finding == :sank and report.at == 1
-  expect state.voice.dossier(:village_pub).reports[:driver("bo")].checked_at == 1 + min(minutes, 20)
+  entry = state.voice.dossier(:village_pub).entries[:motorists]
+  expect entry.finding == :sank and entry.at == 1
+  expect state.voice.dossier(:village_pub).entries[:driver("bo")].checked_at == 1 + min(minutes, 20)
 }
 
 // ## At the water's edge

@@ -57,5 +57,5 @@ test "left alone for days, the crowd keeps moving, keeps sinking, and is one wit
 
   // On average there's always someone to tow, but most of the crowd is on land.
   expect 1 <= stranded / 3000 <= 6 and moving / 3000 >= 6
-  expect atlas.Stretch.all.all(stretch => state.voice.dossier(stretch).reports.size <= 1)
+  expect atlas.Stretch.all.all(stretch => state.voice.dossier(stretch).entries.size <= 1)
 }

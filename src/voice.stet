@@ -1,10 +1,10 @@
 // The navigation voice: the evidence that it has received, what it believes, and how it plans.
 import server/store
 import ./atlas { Place, Stretch }
-import ./evidence { Dossier, Finding, Minute, Outcome, Record, Report, Trust, Witness }
+import ./evidence { Dossier, Entry, Finding, Minute, Outcome, Record, Trust, Witness }
 import ./routes { Route }
 
-// The old survey never fades, so the voice falls back on it when the reports do.
+// The old survey never fades, so the voice falls back on it when other evidence does.
 pub const survey_weight = 15
 
 pub const trust_in_motorists = 30
@@ -22,7 +22,7 @@ pub fn Voice.dossier(self, stretch: Stretch) -> Dossier {
   claim if @dossiers.row(stretch.name) is some(saved) {
     identical(result, saved)
   } else {
-    result.reports.is_empty()
+    result.entries.is_empty()
   }
 
   @dossiers.get(stretch.name) else Dossier.new()
@@ -57,10 +57,10 @@ pub fn Voice.hear(edit self, witness: Witness, stretch: Stretch, is_open: Bool, 
     other == stretch or identical(@dossier(other), (old self).dossier(other))
   }
 
-  // Nor does it touch anyone else's report, or earn this witness an early check.
+  // Nor does it touch anyone else's entry, or earn this witness an early check.
   claim every other: Witness {
     other == witness
-      or @dossier(stretch).reports.get(other) == (old self).dossier(stretch).reports.get(other)
+      or @dossier(stretch).entries.get(other) == (old self).dossier(stretch).entries.get(other)
   }
 
   claim @dossier(stretch).last_check_of(witness)
@@ -92,7 +92,7 @@ pub fn Voice.retract(edit self, name: Str, stretch: Stretch, now: Minute) -> Boo
   }
 
   claim every other: Witness {
-    other == :driver(name) or @dossier(stretch).reports.get(other) == was.reports.get(other)
+    other == :driver(name) or @dossier(stretch).entries.get(other) == was.entries.get(other)
   }
 
   // From now on, it's as if the driver had said nothing there.
@@ -152,8 +152,8 @@ spec fn Voice.has_checked(
     }
 }
 
-// Notes a journey, and checks other drivers' recent reports against it. Returns each driver who was
-// checked, and whether they were borne out.
+// Notes a journey, and checks other drivers' recent evidence against it. Returns each driver who
+// was checked, and whether they were borne out.
 pub fn Voice.observe(
   edit self,
   traveler: Witness,
@@ -162,10 +162,10 @@ pub fn Voice.observe(
   now: Minute,
 ) -> List<(Text, Bool)> {
   // A journey takes the place of whatever this witness showed before, too.
-  claim @dossier(stretch).reports.get(traveler) is some(report)
-    and report.finding.is_open == got_through
-    and report.finding is :got_through | :sank
-    and report.at == now
+  claim @dossier(stretch).entries.get(traveler) is some(entry)
+    and entry.finding.is_open == got_through
+    and entry.finding is :got_through | :sank
+    and entry.at == now
 
   // It adds nothing under any other name, and can't improve the traveler's own record.
   claim every other: Witness {
@@ -185,7 +185,7 @@ pub fn Voice.observe(
   claim (old self).dossier(stretch)
     .gives_verdicts(result, :journey(traveler, got_through, stretch.km), now)
 
-  // A dossier can hold a report from every driver, so it's edited in place.
+  // A dossier can hold an entry for every driver, so it's edited in place.
   if not @dossiers.has(stretch.name) { @dossiers.put(stretch.name, Dossier.new()) }
   edit dossier = @dossiers.get_to_edit(stretch.name) else panic("it was just added")
   verdicts = dossier.check_against(:journey(traveler, got_through, stretch.km), now)
@@ -206,7 +206,7 @@ pub fn Voice.hear_complaint(
   now: Minute,
 ) -> List<(Text, Bool)> {
   // The sinking is dated from the splash, and never takes the place of newer evidence.
-  claim if (old self).dossier(stretch).reports.get(:motorists) is some(held)
+  claim if (old self).dossier(stretch).entries.get(:motorists) is some(held)
       and held.began_after(splash, stretch.km) {
     @dossier(stretch).story_of(:motorists) == (held.finding, held.at)
   } else {
@@ -262,10 +262,10 @@ fn Voice.add_to_records(edit self, verdicts: [(Text, Bool)]) {
 }
 
 pub fn Voice.forget_faded(edit self, now: Minute) {
-  // It drops the reports that are six hours old, and nothing else.
+  // It drops the entries that are six hours old, and nothing else.
   claim identical(@records, old @records)
   claim every stretch: Stretch, witness: Witness {
-    @dossier(stretch).reports.get(witness) == (old self).dossier(stretch).unfaded(witness, now)
+    @dossier(stretch).entries.get(witness) == (old self).dossier(stretch).unfaded(witness, now)
   }
 
   // That makes no difference to what the voice believes, now or later.
@@ -278,7 +278,7 @@ pub fn Voice.forget_faded(edit self, now: Minute) {
   for done, stretch in Stretch.all {
     invariant every other: Stretch, witness: Witness {
       if Int(other) < done {
-        @dossier(other).reports.get(witness) == (old self).dossier(other).unfaded(witness, now)
+        @dossier(other).entries.get(witness) == (old self).dossier(other).unfaded(witness, now)
       }
     }
 
@@ -297,11 +297,11 @@ pub fn Voice.forget_faded(edit self, now: Minute) {
 // ## Belief
 
 // One witness's part in the voice's belief about a stretch. The weight is negative if it's against.
-pub data Testimony { witness: Witness, report: Report, weight: Int }
+pub data Testimony { witness: Witness, entry: Entry, weight: Int }
 
-spec fn Voice.vote(self, witness: Witness, report: Report, now: Minute) -> Int {
-  weight = evidence.weight(@trust(witness), report.at, now)
-  match report.finding {
+spec fn Voice.vote(self, witness: Witness, entry: Entry, now: Minute) -> Int {
+  weight = evidence.weight(@trust(witness), entry.at, now)
+  match entry.finding {
     :said_open | :got_through => weight
     :said_closed | :sank => -weight
     :retracted => 0
@@ -315,13 +315,13 @@ spec fn survey_vote(stretch: Stretch) -> Int {
 // The weight of the evidence for a road, less the weight against it.
 pub spec fn Voice.balance(self, stretch: Stretch, now: Minute) -> Int {
   survey_vote(stretch)
-    + @dossier(stretch).reports.entry_list().sum(entry => @vote(entry.key, entry.value, now))
+    + @dossier(stretch).entries.entry_list().sum(pair => @vote(pair.key, pair.value, now))
 }
 
 // What the balance would be if this witness had never been heard from.
 pub spec fn Voice.balance_without(self, witness: Witness, stretch: Stretch, now: Minute) -> Int {
-  report = @dossier(stretch).reports.get(witness) else return @balance(stretch, now)
-  @balance(stretch, now) - @vote(witness, report, now)
+  entry = @dossier(stretch).entries.get(witness) else return @balance(stretch, now)
+  @balance(stretch, now) - @vote(witness, entry, now)
 }
 
 // All that the voice decides by. It's also what a player who asks why is shown.
@@ -336,20 +336,20 @@ pub fn Voice.case_for(self, stretch: Stretch, now: Minute) -> Case {
   claim result.testimony.all_distinct(one => one.witness)
   claim every one in result.testimony { one.weight.abs() <= @trust(one.witness) }
 
-  // Each report on file is there with its own weight, and nothing else is.
+  // Each entry on file is there with its own weight, and nothing else is.
   claim result.survey == survey_vote(stretch)
-  claim result.testimony.size == @dossier(stretch).reports.size
+  claim result.testimony.size == @dossier(stretch).entries.size
   claim every one in result.testimony {
-    @dossier(stretch).reports.get(one.witness) == one.report
-      and one.weight == @vote(one.witness, one.report, now)
+    @dossier(stretch).entries.get(one.witness) == one.entry
+      and one.weight == @vote(one.witness, one.entry, now)
   }
 
-  testimony = @dossier(stretch).reports.entry_list().map(entry => {
-    weight = evidence.weight(@trust(entry.key), entry.value.at, now)
+  testimony = @dossier(stretch).entries.entry_list().map(pair => {
+    weight = evidence.weight(@trust(pair.key), pair.value.at, now)
     Testimony {
-      witness: entry.key,
-      report: entry.value,
-      weight: match entry.value.finding.is_open {
+      witness: pair.key,
+      entry: pair.value,
+      weight: match pair.value.finding.is_open {
         some(true) => weight
         some(false) => -weight
         none => 0
